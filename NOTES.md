@@ -1,0 +1,16 @@
+# Notes
+
+## Open questions about the spec
+- **What if the speed is above a section's fastest band?** The section gives no axle limit there, so the answer is `unusable`, with the reason `speed`. We don't assume that the train slows down for it.
+- **Does a wagon have a greatest load of its own?** The spec gives it none, so the payload is only what the track allows, and can be more than the wagon is built for. The weight is taken to be spread evenly over the axles and the length.
+- **Who is a track owner?** A team that the operator's admin has approved, since anyone can sign up. Every signed-in caller can read its routes. Wagon types are private to their team.
+- **Can routes share a section?** No. A section belongs to one route, so track that two routes use has to be changed in both.
+
+## Rules that must always hold
+1. The payload never exceeds what any section allows at the chosen speed.
+2. The section named as weakest allows exactly that payload.
+3. Lowering the speed never lowers the payload, or makes a usable route unusable.
+4. If the tare alone exceeds a section's limit, the answer is `unusable` and names such a section. A payload is never negative.
+5. Once a section or a wagon type has changed, nobody gets an answer from its old figures.
+6. Only its track owner changes a route's limits.
+7. Only a team's people and keys see its wagon types, and a key changes nothing.
