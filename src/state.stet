@@ -1,9 +1,7 @@
 // The stored data, and the rules that every change to it has to pass.
 import server/saved_state { Tx }
 import server/store
-
-pub type Name = Text
-  where it.char_count() <= 100 and not it.is_blank(), "must have 1 to 100 characters"
+import ./figures { Name }
 
 pub data Team { name: Name, founder: Text }
 

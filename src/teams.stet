@@ -2,7 +2,8 @@
 import json { Json }
 import server/http { Created, Reply, Request, Response, SignedIn }
 import server/verbs { Verbs }
-import ./state { database, Name, Team }
+import ./figures { Name }
+import ./state { database, Team }
 
 pub fn add_routes(edit router: http.Router<Text>) { router.write("POST /teams", create) }
 
