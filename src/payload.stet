@@ -1,5 +1,30 @@
 // Works out a wagon's greatest payload over a section, and over a route.
-import ./figures { Section, SpeedKmh, Wagon }
+import ./figures { Band, Section, SpeedKmh, Wagon }
+
+// What the claims mean by a section allowing a load. These are written from SPEC.md, and share
+// nothing with the code below, so that a slip there makes a proof fail.
+spec fn allows(section: Section, wagon: Wagon, speed: Int, load_kg: Int) -> Bool {
+  fits_axle_limit(section, wagon, speed, load_kg) and fits_metre_limit(section, wagon, load_kg)
+}
+
+spec fn fits_axle_limit(section: Section, wagon: Wagon, speed: Int, load_kg: Int) -> Bool {
+  any band in section.bands {
+    speed <= band.up_to_kmh and wagon.tare_kg + load_kg <= band.max_axle_kg * wagon.axles
+  }
+}
+
+spec fn fits_metre_limit(section: Section, wagon: Wagon, load_kg: Int) -> Bool {
+  (wagon.tare_kg + load_kg) * 1_000 <= section.max_kg_per_metre * wagon.length_mm
+}
+
+spec fn covers(section: Section, speed: Int) -> Bool {
+  any band in section.bands { speed <= band.up_to_kmh }
+}
+
+spec fn tare_exceeds_limit(section: Section, wagon: Wagon, speed: Int) -> Bool {
+  not fits_metre_limit(section, wagon, 0)
+    or (covers(section, speed) and not fits_axle_limit(section, wagon, speed, 0))
+}
 
 pub type Limit = axle_load | metre_load
 
@@ -20,6 +45,13 @@ pub fn gross_by_length(section: Section, wagon: Wagon) -> Int {
 }
 
 pub fn allowance(section: Section, wagon: Wagon, speed: SpeedKmh) -> Allowance {
+  claim match result {
+    :payload(kg, _) =>
+      kg >= 0 and allows(section, wagon, speed, kg) and not allows(section, wagon, speed, kg + 1)
+    :overweight(excess_kg, _) => excess_kg > 0 and tare_exceeds_limit(section, wagon, speed)
+    :too_fast => not covers(section, speed) and not tare_exceeds_limit(section, wagon, speed)
+  }
+
   by_length = gross_by_length(section, wagon)
   match gross_by_axles(section, wagon, speed) {
     some(by_axles) if by_axles <= by_length => allowance_under(:axle_load, by_axles, wagon)
@@ -49,9 +81,38 @@ pub data Weakest { index: Size, allowance: Allowance }
 // Of sections that are equally weak, this returns the first.
 pub fn weakest(sections: [Section], wagon: Wagon, speed: SpeedKmh) -> Weakest {
   require not sections.is_empty()
+  claim never panics
+  claim result.index < sections.size
+
+  // The payload is never negative, and every section allows it.
+  claim if result.allowance is :payload(kg, _) {
+    kg >= 0 and every section in sections { allows(section, wagon, speed, kg) }
+  }
+
+  // The named section wouldn't allow one kilogram more.
+  claim if result.allowance is :payload(kg, _) {
+    not allows(sections[result.index], wagon, speed, kg + 1)
+  }
+
+  // A route is only unusable if the named section refuses even the empty wagon.
+  claim if result.allowance is not :payload(_, _) {
+    not allows(sections[result.index], wagon, speed, 0)
+  }
+
+  // If the tare alone exceeds a section's limit, the route is unusable and such a section is named.
+  claim if any section in sections { tare_exceeds_limit(section, wagon, speed) } {
+    result.allowance is :overweight(_, _)
+      and tare_exceeds_limit(sections[result.index], wagon, speed)
+  }
 
   var found = Weakest { index: 0, allowance: allowance(sections[0], wagon, speed) }
   for index in 1..sections.size {
+    invariant found.index < index
+    invariant found.allowance == allowance(sections[found.index], wagon, speed)
+    invariant every i in 0..index {
+      found.allowance.strength() <= allowance(sections[i], wagon, speed).strength()
+    }
+
     allowed = allowance(sections[index], wagon, speed)
     if allowed.strength() < found.allowance.strength() {
       found = Weakest { index, allowance: allowed }
@@ -59,4 +120,37 @@ pub fn weakest(sections: [Section], wagon: Wagon, speed: SpeedKmh) -> Weakest {
   }
 
   found
+}
+
+// Lowering the speed keeps a usable route usable, and never lowers its payload.
+pub proof fn slower_never_carries_less(
+  sections: [Section],
+  wagon: Wagon,
+  slow: SpeedKmh,
+  fast: SpeedKmh,
+) {
+  require not sections.is_empty() and slow <= fast
+
+  claim if weakest(sections, wagon, fast).allowance is :payload(fast_kg, _) {
+    weakest(sections, wagon, slow).allowance is :payload(slow_kg, _) and slow_kg >= fast_kg
+  }
+}
+
+// The track is never overloaded: on each section, the loaded wagon's axles are within the limit of
+// the very band that the speed falls in, and not just of some faster one.
+pub proof fn own_band_is_obeyed(
+  sections: [Section],
+  wagon: Wagon,
+  speed: SpeedKmh,
+  i: Size,
+  band: Band,
+) {
+  require i < sections.size and sections[i].bands.has(band) and speed <= band.up_to_kmh
+  require every other in sections[i].bands {
+    other.up_to_kmh < speed or other.up_to_kmh >= band.up_to_kmh
+  }
+
+  claim if weakest(sections, wagon, speed).allowance is :payload(kg, _) {
+    wagon.tare_kg + kg <= band.max_axle_kg * wagon.axles
+  }
 }
