@@ -14,3 +14,8 @@
 5. Once a section or a wagon type has changed, nobody gets an answer from its old figures.
 6. Only its track owner changes a route's limits.
 7. Only a team's people and keys see its wagon types, and a key changes nothing.
+
+## Other rules
+- A manager adds any account to a team by its name, with no invitation. Anyone may leave, except a team's last manager.
+- Accounts and teams are never deleted.
+- To someone outside a team, everything under its path is a 404.

@@ -1,4 +1,6 @@
 // These tests run the real server on a simulated network, disk and clock.
+import json
+import tasks
 import server/access_test { Customer }
 import server/request_search
 import server/scenarios { TestClient, anonymous, as_user, kill, start }
@@ -9,9 +11,20 @@ fn sign_up(name: Str) -> TestClient {
   as_user(name).with_login(anonymous().post("/join", "name={name}&password={name}+password", :form))
 }
 
-fn log_in(name: Str) -> TestClient {
-  as_user(name)
-    .with_login(anonymous().post("/login", "name={name}&password={name}+password", :form))
+// A team, and its founder.
+data Crew { manager: TestClient, id: Text, path: Text }
+
+fn found_team(name: Str) -> Crew {
+  manager = sign_up(name)
+  id = manager.post("/teams", json.object().put("name", "{name} rail").finish()).text_at("id")
+  Crew { manager, id, path: "/teams/{id}" }
+}
+
+// Signs someone up and adds them to the team. Returns them, and the path of their membership.
+fn Crew.add(self, name: Str, role: Str) -> (TestClient, Text) {
+  client = sign_up(name)
+  body = json.object().put("name", name).put("role", role).finish()
+  (client, "{@path}/members/{@manager.post("{@path}/members", body).text_at("id")}")
 }
 
 test "a team is founded once for each idempotency key, even across a crash" with scenarios {
@@ -24,15 +37,56 @@ test "a team is founded once for each idempotency key, even across a crash" with
   })
 }
 
+test "a manager adds people, who may see the team and leave it, but not manage it" with scenarios {
+  with_server(() => {
+    team = found_team("ann")
+    (bo, bo_seat) = team.add("bo", "member")
+    (_, cy_seat) = team.add("cy", "member")
+    expect bo.get("/teams").text_at("items.0.name") == "ann rail"
+    expect bo.post("{team.path}/members", `{"name":"bo","role":"manager"}`).status() == 403
+    expect bo.delete(cy_seat).status() == 403
+    expect team.manager.post("{team.path}/members", `{"name":"di","role":"member"}`).status() == 400
+
+    first = bo.get("{team.path}/members?limit=2")
+    expect first.int_at("items.size") == 2
+    second = bo.get("{team.path}/members?limit=2&from={first.text_at("next")}")
+    expect second.int_at("items.size") == 1 and second.json_at("next") == "null"
+
+    expect bo.delete(bo_seat).status() == 204
+    expect bo.get("{team.path}/members").status() == 404
+  })
+}
+
+test "when both of a team's managers step down at once, one stays" with scenarios {
+  with_server(() => {
+    team = found_team("ann")
+    managers = [team.manager, team.add("bo", "manager").0]
+    statuses = simulate(only: [], () => tasks.map_index(2, i => {
+      body = json.object().put("name", managers[i].name).put("role", "member").finish()
+      managers[i].post("{team.path}/members", body).status()
+    }))
+
+    expect statuses.sorted() == [200, 409]
+  })
+}
+
 // The next two tests find each route by themselves, and start from what this sets up.
 fn set_up_customer(name: Str) -> Customer {
-  (owner, spare) = (sign_up(name), log_in(name))
-  Customer { people: [owner], leavers: [(spare, spare.new_request("POST", "/logout", ""))] }
+  team = found_team(name)
+  (member, _) = team.add("{name}-member", "member")
+  (spare, spare_seat) = team.add("{name}-spare", "manager")
+  Customer {
+    people: [team.manager, member],
+    refused: [(member, "POST DELETE /teams/:team/members/*")],
+    leavers: [(spare, team.manager.new_request("DELETE", spare_seat, ""))],
+  }
 }
 
 test "each route keeps customers apart" with scenarios {
   set_time_limit(5m)
-  access_test.run(with_server, set_up_customer)
+  access_test.run(with_server, set_up_customer, [
+    :shared_input("POST /teams/:team/members", "name"),  // A manager may add any account.
+  ])
 }
 
 test "no sequence of requests breaks a rule" (seed: request_search.Seed) with scenarios {

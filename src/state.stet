@@ -11,16 +11,38 @@ TeamIndexes is store.Indexes<Text, Team> {
   fn add_keys(edit self, _id: Text, team: Team) { @founder.add(team.founder) }
 }
 
-pub type State { pub teams: store.Table<Text, Team, store.InMemory, TeamIndexes> = store.Table() }
+pub type Role = manager | member
+
+pub data SeatIndexes { member: store.Index<Text>, managed_team: store.Index<Text> }
+
+SeatIndexes is store.Indexes<(Text, Text), Role> {
+  fn add_keys(edit self, key: (Text, Text), role: Role) {
+    (team, member) = key
+    @member.add(member)
+    if role is :manager { @managed_team.add(team) }
+  }
+}
+
+pub type State {
+  pub teams: store.Table<Text, Team, store.InMemory, TeamIndexes> = store.Table(),
+
+  // Who is in each team, by team and member.
+  pub seats: store.Table<(Text, Text), Role, store.InMemory, SeatIndexes> = store.Table(),
+}
+
 pub State is store.Tables
 
 pub const database = saved_state.Database<State>.new()
+
+pub fn State.team_name(self, id: Str) -> Text {
+  @teams.get(id)?.name else panic("a team is never removed")
+}
 
 pub State is saved_state.Stored {
   keeps_members = true
 
   fn rules(before: State, after: State, edit tx: Tx) {
-    State { teams } = after  // A new table won't compile until it's listed here.
+    State { teams, seats } = after  // A new table won't compile until it's listed here.
 
     tx.guard_rule(
       "a member founds at most 20 teams",
@@ -30,6 +52,34 @@ pub State is saved_state.Stored {
         founder => { teams.count_by(it => it.founder, founder) <= 20 },
       ),
       message: "You have founded too many teams.",
+    )
+
+    tx.guard_rule(
+      "a team is never removed",
+      teams.all_changes(before.teams, (id, _, _) => teams.has(id)),
+    )
+
+    by_manager = seats.all_changes(before.seats, ((team, member), _, role) => {
+      is_founding = not before.teams.has(team) and teams.has(team)
+      before.seats.get((team, tx.user_id)) == :manager
+        or (member == tx.user_id and (is_founding or role is none))
+    })
+
+    tx.guard_rule("only a manager changes who is in a team, though anyone may leave", by_manager)
+
+    tx.guard_rule(
+      "a team has a manager",
+      seats.all_changes(
+        before.seats,
+        ((team, _), _, _) => seats.count_by(it => it.managed_team, team) > 0,
+      ),
+      message: "A team has to keep a manager.",
+    )
+
+    tx.guard_rule(
+      "a team has at most 1,000 people",
+      seats.all_changes(before.seats, ((team, _), _, _) => seats.count_under(team) <= 1_000),
+      message: "The team has too many people.",
     )
   }
 }

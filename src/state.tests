@@ -10,6 +10,16 @@ fn is_allowed(before: State, user_id: Str, make_edit: fn(edit State)) -> Bool {
 
 fn found_team(edit state: State, id: Str, founder: Str) {
   state.teams.insert(id, Team { name: "Team", founder })
+  state.seats.insert((id, founder), :manager)
+}
+
+// Ann manages the team "red", which Bo is in. Cy manages "blue".
+fn two_teams() -> State {
+  var state = State {}
+  found_team(edit state, "red", "ann")
+  found_team(edit state, "blue", "cy")
+  state.seats.insert(("red", "bo"), :member)
+  state
 }
 
 test "a member founds at most 20 teams" {
@@ -23,4 +33,28 @@ test "a member founds at most 20 teams" {
     "ann",
     state => for i in 0..21 { found_team(edit state, "{i}", "ann") },
   )
+}
+
+test "a team is never removed" {
+  expect not is_allowed(two_teams(), "ann", state => state.teams.remove("red"))
+}
+
+test "only a manager changes who is in a team, though anyone may leave" {
+  expect is_allowed(two_teams(), "ann", state => state.seats.put(("red", "bo"), :manager))
+  expect is_allowed(two_teams(), "bo", state => state.seats.remove(("red", "bo")))
+  expect not is_allowed(two_teams(), "bo", state => state.seats.put(("red", "bo"), :manager))
+  expect not is_allowed(two_teams(), "cy", state => state.seats.put(("red", "cy"), :member))
+  expect not is_allowed(two_teams(), "cy", state => state.seats.remove(("red", "bo")))
+}
+
+test "a team has a manager" {
+  expect not is_allowed(two_teams(), "ann", state => state.seats.remove(("red", "ann")))
+  expect not is_allowed(two_teams(), "ann", state => state.seats.put(("red", "ann"), :member))
+}
+
+test "a team has at most 1,000 people" {
+  size = each(1_000, 1_001)
+  expect (size == 1_000) == is_allowed(two_teams(), "cy", state => {
+    for i in 1..size { state.seats.insert(("blue", "{i}"), :member) }
+  })
 }

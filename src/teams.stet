@@ -1,19 +1,78 @@
-// The routes for teams.
+// The routes for teams and the people in them.
+import error
 import json { Json }
 import server/http { Created, Reply, Request, Response, SignedIn }
 import server/verbs { Verbs }
+import ./access
 import ./figures { Name }
-import ./state { database, Team }
+import ./paging { Page, Wanted }
+import ./state { database, Role, Team }
 
-pub fn add_routes(edit router: http.Router<Text>) { router.write("POST /teams", create) }
+pub fn add_routes(edit router: http.Router<Text>) {
+  router.write("POST /teams", create)
+  router.read("GET /teams", list)
+  router.read("GET /teams/:team/members", list_members)
+  router.write("POST /teams/:team/members", set_member)
+  router.write("DELETE /teams/:team/members/:id", remove_member)
+}
 
 data NewTeam is Json { name: Name }
-data TeamResponse is Json { id: Text, name: Text }
+data TeamResponse is Json { id: Text, name: Text, role: Role }
 
 fn create(caller: SignedIn<Text>, request: Request, new: NewTeam) -> Response {
   database.write(request, caller, (state, tx) => {
     id = tx.new_id()
     state.teams.insert(id, Team { name: new.name, founder: tx.user_id })
-    Created(TeamResponse { id, name: new.name }).respond()
+    state.seats.insert((id, tx.user_id), :manager)
+    Created(TeamResponse { id, name: new.name, role: :manager }).respond()
+  })
+}
+
+fn list(caller: SignedIn<Text>, request: Request, wanted: Wanted) -> Page<TeamResponse> {
+  database.read(request, state => {
+    seats = state.seats.all_with_key(it => it.member, caller.id)
+    paging.reply(seats.page(wanted.from, wanted.limit, ((id, _), role) => {
+      TeamResponse { id, name: state.team_name(id), role }
+    }))
+  })
+}
+
+data MemberResponse is Json { id: Text, name: Text, role: Role }
+
+fn list_members(caller: SignedIn<Text>, team: Str, wanted: Wanted) -> Page<MemberResponse> {
+  // The state is read first, so that the accounts have everyone who's in it.
+  state = database.state()
+  accounts = database.members()
+  viewer = access.viewer_for(state, caller, team, :see_people)
+  seats = state.seats.all().under(viewer.team())
+  paging.reply(seats.page(wanted.from, wanted.limit, ((_, id), role) => {
+    account = accounts.get(id) else panic("an account is never removed")
+    MemberResponse { id, name: account.name, role }
+  }))
+}
+
+data NewMember is Json { name: Text, role: Role }
+
+// Adds someone by the name of their account, or changes their role.
+fn set_member(caller: SignedIn<Text>, request: Request, team: Str, new: NewMember) -> Response {
+  database.write(request, caller, (state, tx) => {
+    viewer = access.writer_for(state, tx, team, :manage)
+    account = error.check_field("name", tx.members.by_name(new.name), "isn't an account's name")
+    if state.seats.get(viewer.key(account.id)) == :manager and new.role != :manager {
+      tx.withhold_stored_responses(account.id)
+    }
+
+    state.seats.put(viewer.key(account.id), new.role)
+    http.json_of(200, MemberResponse { id: account.id, name: account.name, role: new.role })
+  })
+}
+
+fn remove_member(caller: SignedIn<Text>, request: Request, team: Str, id: Str) -> Response {
+  database.write(request, caller, (state, tx) => {
+    viewer = access.writer_for(state, tx, team, access.to_remove(tx, id))
+    _ = error.found(state.seats.get(viewer.key(id)))
+    state.seats.remove(viewer.key(id))
+    tx.withhold_stored_responses(id)
+    http.empty(204)
   })
 }

@@ -1,0 +1,53 @@
+// Who may do what. Handlers don't test the caller themselves.
+import error
+import server/http { SignedIn }
+import server/private_rows { Reader }
+import server/saved_state { Tx }
+import ./state { Role, State }
+
+pub type Action = see_people | manage
+
+table may(role: Role, action: Action) -> Bool {
+  :manager | _           => true
+  :member  | :see_people => true
+  :member  | :manage     => false
+}
+
+// Someone who is acting within one team.
+pub check Viewer { reader: Reader }
+
+pub fn Viewer.team(self) -> Str { @reader.owner }
+
+// The key of one of the team's rows.
+pub fn Viewer.key(self, id: Str) -> (Text, Text) { (@team(), id) }
+
+fn permit(role: Role, action: Action) {
+  if not may(role, action) { fail error.forbidden(code: "not_allowed") }
+}
+
+// To an outsider, a team is a 404, as if it didn't exist.
+pub fn viewer_for(state: State, caller: SignedIn<Text>, team: Str, action: Action) -> Viewer {
+  claim if succeeds {
+    state.seats.row((result.reader.owner, caller.id)) is not none
+  }
+
+  role = error.found(state.seats.get((team, caller.id)))
+  permit(role, action)
+  Viewer { reader: private_rows.read_as(team) }
+}
+
+// The same inside a change, for whoever the change is made for.
+pub fn writer_for(state: State, tx: Tx, team: Str, action: Action) -> Viewer {
+  claim if succeeds {
+    state.seats.row((result.reader.owner, tx.user_id)) is not none
+  }
+
+  role = error.found(state.seats.get((team, tx.user_id)))
+  permit(role, action)
+  Viewer { reader: private_rows.read_as(team) }
+}
+
+// Anyone may leave a team, but it takes a manager to remove someone else.
+pub fn to_remove(tx: Tx, member_id: Str) -> Action {
+  if member_id == tx.user_id { :see_people } else { :manage }
+}
