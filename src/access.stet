@@ -1,16 +1,16 @@
 // Who may do what. Handlers don't test the caller themselves.
 import error
 import server/http { SignedIn }
-import server/private_rows { Reader }
+import server/private_rows { Private, Reader }
 import server/saved_state { Tx }
-import ./state { Role, State }
+import ./state { Role, State, WagonType }
 
-pub type Action = see_people | manage
+pub type Action = plan | record | see_people | manage
 
 table may(role: Role, action: Action) -> Bool {
-  :manager | _           => true
-  :member  | :see_people => true
-  :member  | :manage     => false
+  :manager | _                               => true
+  :member  | :plan or :record or :see_people => true
+  :member  | :manage                         => false
 }
 
 // Someone who is acting within one team.
@@ -20,6 +20,18 @@ pub fn Viewer.team(self) -> Str { @reader.owner }
 
 // The key of one of the team's rows.
 pub fn Viewer.key(self, id: Str) -> (Text, Text) { (@team(), id) }
+
+pub fn Viewer.read_wagon_type(self, stored: Private<WagonType>) -> WagonType? {
+  claim if result is not none { stored.owner == @reader.owner }
+
+  stored.read(@reader)
+}
+
+// Fails with 404 unless the viewer's team has this wagon type.
+pub fn Viewer.wagon_type(self, state: State, id: Str) -> WagonType {
+  stored = error.found(state.wagon_types.get(@key(id)))
+  error.found(@read_wagon_type(stored))
+}
 
 fn permit(role: Role, action: Action) {
   if not may(role, action) { fail error.forbidden(code: "not_allowed") }

@@ -8,14 +8,22 @@ import server/auth
 import server/config
 import server/http
 import server/members
+import server/private_rows
 import server/saved_state
+import ./access
 import ./accounts
 import ./state { database }
 import ./teams
+import ./wagon_types
+
+// A saved wagon type can only be read for someone in its team. That takes this claim and those in
+// src/access.stet.
+claim never uses private_rows.read_as except [access.viewer_for, access.writer_for]
 
 fn add_routes(edit router: http.Router<Text>) {
   accounts.add_routes(edit router)
   teams.add_routes(edit router)
+  wagon_types.add_routes(edit router)
   router.health("/healthz", () => true)
 }
 

@@ -27,6 +27,19 @@ fn Crew.add(self, name: Str, role: Str) -> (TestClient, Text) {
   (client, "{@path}/members/{@manager.post("{@path}/members", body).text_at("id")}")
 }
 
+fn hopper(tare_kg: Int = 22_000, name: Str = "Hopper") -> Text {
+  json.object()
+    .put("name", name)
+    .put("tare_kg", tare_kg)
+    .put("axles", 4)
+    .put("length_mm", 14_040)
+    .finish()
+}
+
+fn Crew.add_wagon_type(self, body: Str) -> Text {
+  @manager.post("{@path}/wagon-types", body).text_at("id")
+}
+
 test "a team is founded once for each idempotency key, even across a crash" with scenarios {
   with_server(() => {
     ann = sign_up("ann").with_header("idempotency-key", "k")
@@ -70,11 +83,43 @@ test "when both of a team's managers step down at once, one stays" with scenario
   })
 }
 
+test "a team records, changes and deletes its wagon types, and others can't see them"
+    with scenarios {
+  with_server(() => {
+    (team, other) = (found_team("ann"), found_team("cy"))
+    (bo, _) = team.add("bo", "member")
+    id = team.add_wagon_type(hopper())
+    path = "{team.path}/wagon-types/{id}"
+    expect bo.put(path, hopper(23_000)).status() == 200
+    expect bo.get(path).int_at("tare_kg") == 23_000
+    expect bo.get("{team.path}/wagon-types").json_at("items.0") == bo.get(path).body
+
+    expect other.manager.get(path).status() == 404
+    expect other.manager.get("{other.path}/wagon-types/{id}").status() == 404
+
+    expect bo.delete(path).status() == 204
+    expect bo.get(path).status() == 404 and bo.put(path, hopper()).status() == 404
+  })
+}
+
+test "a wagon type's figures have to be whole, positive and in range" with scenarios {
+  with_server(() => {
+    team = found_team("ann")
+    for (field, good) in [("tare_kg", "22000"), ("axles", "4"), ("length_mm", "14040")] {
+      for bad in ["0", "-1", "1.5", "1000000001", "null"] {
+        reply = team.manager.post("{team.path}/wagon-types", hopper().replace(":{good}", ":{bad}"))
+        expect reply.status() == 400 and reply.text_at("field") == field
+      }
+    }
+  })
+}
+
 // The next two tests find each route by themselves, and start from what this sets up.
 fn set_up_customer(name: Str) -> Customer {
   team = found_team(name)
   (member, _) = team.add("{name}-member", "member")
   (spare, spare_seat) = team.add("{name}-spare", "manager")
+  _ = team.add_wagon_type(hopper(name: "{name} hopper"))
   Customer {
     people: [team.manager, member],
     refused: [(member, "POST DELETE /teams/:team/members/*")],

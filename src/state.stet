@@ -1,7 +1,8 @@
 // The stored data, and the rules that every change to it has to pass.
+import server/private_rows { Private }
 import server/saved_state { Tx }
 import server/store
-import ./figures { Name }
+import ./figures { Name, Wagon }
 
 pub data Team { name: Name, founder: Text }
 
@@ -23,11 +24,16 @@ SeatIndexes is store.Indexes<(Text, Text), Role> {
   }
 }
 
+pub data WagonType { name: Name, wagon: Wagon }
+
 pub type State {
   pub teams: store.Table<Text, Team, store.InMemory, TeamIndexes> = store.Table(),
 
   // Who is in each team, by team and member.
   pub seats: store.Table<(Text, Text), Role, store.InMemory, SeatIndexes> = store.Table(),
+
+  // By team and id.
+  pub wagon_types: store.Table<(Text, Text), Private<WagonType>> = store.Table(),
 }
 
 pub State is store.Tables
@@ -42,7 +48,8 @@ pub State is saved_state.Stored {
   keeps_members = true
 
   fn rules(before: State, after: State, edit tx: Tx) {
-    State { teams, seats } = after  // A new table won't compile until it's listed here.
+    // A new table won't compile until it's listed here.
+    State { teams, seats, wagon_types } = after
 
     tx.guard_rule(
       "a member founds at most 20 teams",
@@ -80,6 +87,22 @@ pub State is saved_state.Stored {
       "a team has at most 1,000 people",
       seats.all_changes(before.seats, ((team, _), _, _) => seats.count_under(team) <= 1_000),
       message: "The team has too many people.",
+    )
+
+    by_own_team = wagon_types.all_changes(before.wagon_types, ((team, _), _, row) => {
+      before.seats.has((team, tx.user_id)) and (row is none or row?.owner == team)
+    })
+
+    kept_by_own_team = tx.keeps_rule("only a team's people change its wagon types", by_own_team)
+    proved require kept_by_own_team
+
+    tx.guard_rule(
+      "a team has at most 1,000 wagon types",
+      wagon_types.all_changes(
+        before.wagon_types,
+        ((team, _), _, _) => wagon_types.count_under(team) <= 1_000,
+      ),
+      message: "The team has too many wagon types.",
     )
   }
 }

@@ -58,3 +58,28 @@ test "a team has at most 1,000 people" {
     for i in 1..size { state.seats.insert(("blue", "{i}"), :member) }
   })
 }
+
+fn add_wagon_type(edit state: State, team: Str, id: Str, owner: Str) {
+  wagon = Wagon { tare_kg: 22_000, axles: 4, length_mm: 14_040 }
+  state.wagon_types.insert((team, id), Private(owner, WagonType { name: "Hopper", wagon }))
+}
+
+test "only a team's people change its wagon types" {
+  var before = two_teams()
+  add_wagon_type(edit before, "red", "1", owner: "red")
+  expect is_allowed(before, "bo", state => state.wagon_types.remove(("red", "1")))
+  expect not is_allowed(before, "cy", state => state.wagon_types.remove(("red", "1")))
+  expect not is_allowed(before, "cy", state => add_wagon_type(edit state, "red", "2", owner: "red"))
+  expect not is_allowed(
+    before,
+    "bo",
+    state => add_wagon_type(edit state, "red", "2", owner: "blue"),
+  )
+}
+
+test "a team has at most 1,000 wagon types" {
+  size = each(1_000, 1_001)
+  expect (size == 1_000) == is_allowed(two_teams(), "bo", state => {
+    for i in 0..size { add_wagon_type(edit state, "red", "{i}", owner: "red") }
+  })
+}
