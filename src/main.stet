@@ -12,8 +12,9 @@ import server/private_rows
 import server/saved_state
 import ./access
 import ./accounts
-import ./state { database }
+import ./state { admin_role, database }
 import ./teams
+import ./track_owners
 import ./wagon_types
 
 // A saved wagon type can only be read for someone in its team. That takes this claim and those in
@@ -23,6 +24,7 @@ claim never uses private_rows.read_as except [access.viewer_for, access.writer_f
 fn add_routes(edit router: http.Router<Text>) {
   accounts.add_routes(edit router)
   teams.add_routes(edit router)
+  track_owners.add_routes(edit router)
   wagon_types.add_routes(edit router)
   router.health("/healthz", () => true)
 }
@@ -35,11 +37,16 @@ fn main() {
   system.private_file_modes()  // so that this machine's other users can't read what it saves
   host = settings.host("HOST") else "127.0.0.1"
   port = settings.port("PORT") else 8080
-  http_config = http.Config { max_body: 65_536, logged_params: ["team", "id"] }
+  http_config = http.Config {
+    max_body: 65_536,
+    staff_role: admin_role,
+    logged_params: ["team", "id"],
+  }
 
   // Check the settings first, since opening the data may upgrade it, and that can't be undone.
   http_config.validate(host)
   with saved_state.Store = database.open() {
+    members.add_admin_from_env("ADMIN_NAME", "ADMIN_PASSWORD", database, role: admin_role)
     cores.each(config.core_count(port), _ => {
       http.serve(
         host,

@@ -5,7 +5,14 @@ import server/access_test { Customer }
 import server/request_search
 import server/scenarios { TestClient, anonymous, as_user, kill, start }
 
-fn with_server(scenario: fn()) { scenarios.run(main, scenario) }
+fn with_server(scenario: fn()) {
+  scenarios.run(main, settings: ["ADMIN_NAME=admin", "ADMIN_PASSWORD=admin password"], scenario)
+}
+
+fn admin() -> TestClient {
+  as_user("admin")
+    .with_login(anonymous().post("/login", "name=admin&password=admin+password", :form))
+}
 
 fn sign_up(name: Str) -> TestClient {
   as_user(name).with_login(anonymous().post("/join", "name={name}&password={name}+password", :form))
@@ -25,6 +32,12 @@ fn Crew.add(self, name: Str, role: Str) -> (TestClient, Text) {
   client = sign_up(name)
   body = json.object().put("name", name).put("role", role).finish()
   (client, "{@path}/members/{@manager.post("{@path}/members", body).text_at("id")}")
+}
+
+fn found_track_owner(name: Str) -> Crew {
+  team = found_team(name)
+  expect admin().put("/track-owners/{team.id}", "").status() == 200
+  team
 }
 
 fn hopper(tare_kg: Int = 22_000, name: Str = "Hopper") -> Text {
@@ -114,14 +127,30 @@ test "a wagon type's figures have to be whole, positive and in range" with scena
   })
 }
 
+test "only the admin approves a track owner, or withdraws that" with scenarios {
+  with_server(() => {
+    (owner, other) = (found_track_owner("ola"), found_team("ann"))
+    expect other.manager.put("/track-owners/{other.id}", "").status() == 403
+    expect other.manager.delete("/track-owners/{owner.id}").status() == 403
+    expect admin().put("/track-owners/nobody", "").status() == 404
+
+    listed = other.manager.get("/track-owners")
+    expect listed.int_at("items.size") == 1 and listed.text_at("items.0.name") == "ola rail"
+    expect admin().delete("/track-owners/{owner.id}").status() == 204
+    expect other.manager.get("/track-owners").int_at("items.size") == 0
+  })
+}
+
 // The next two tests find each route by themselves, and start from what this sets up.
 fn set_up_customer(name: Str) -> Customer {
-  team = found_team(name)
+  team = found_track_owner(name)
   (member, _) = team.add("{name}-member", "member")
   (spare, spare_seat) = team.add("{name}-spare", "manager")
   _ = team.add_wagon_type(hopper(name: "{name} hopper"))
   Customer {
     people: [team.manager, member],
+    staff: [admin()],
+    staff_only: ["PUT DELETE /track-owners/:team"],
     refused: [(member, "POST DELETE /teams/:team/members/*")],
     leavers: [(spare, team.manager.new_request("DELETE", spare_seat, ""))],
   }
@@ -131,6 +160,7 @@ test "each route keeps customers apart" with scenarios {
   set_time_limit(5m)
   access_test.run(with_server, set_up_customer, [
     :shared_input("POST /teams/:team/members", "name"),  // A manager may add any account.
+    :shared_reply("GET /track-owners"),
   ])
 }
 

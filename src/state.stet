@@ -26,6 +26,11 @@ SeatIndexes is store.Indexes<(Text, Text), Role> {
 
 pub data WagonType { name: Name, wagon: Wagon }
 
+// The role of the account that the operator names in ADMIN_NAME.
+pub const admin_role = 1
+
+pub data Approval { by: Text }
+
 pub type State {
   pub teams: store.Table<Text, Team, store.InMemory, TeamIndexes> = store.Table(),
 
@@ -34,6 +39,9 @@ pub type State {
 
   // By team and id.
   pub wagon_types: store.Table<(Text, Text), Private<WagonType>> = store.Table(),
+
+  // The teams that may record routes.
+  pub track_owners: store.Table<Text, Approval> = store.Table(),
 }
 
 pub State is store.Tables
@@ -49,7 +57,7 @@ pub State is saved_state.Stored {
 
   fn rules(before: State, after: State, edit tx: Tx) {
     // A new table won't compile until it's listed here.
-    State { teams, seats, wagon_types } = after
+    State { teams, seats, wagon_types, track_owners } = after
 
     tx.guard_rule(
       "a member founds at most 20 teams",
@@ -104,5 +112,8 @@ pub State is saved_state.Stored {
       ),
       message: "The team has too many wagon types.",
     )
+
+    by_admin = track_owners.all_changes(before.track_owners, (_, _, _) => tx.role >= admin_role)
+    tx.guard_rule("only the admin says who is a track owner", by_admin)
   }
 }

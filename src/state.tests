@@ -1,8 +1,8 @@
 // These tests break each rule in `State.rules` on purpose, since the routes never do.
 
 // Returns whether the rules let `user_id` make this edit to `before`.
-fn is_allowed(before: State, user_id: Str, make_edit: fn(edit State)) -> Bool {
-  var after = copy before, tx = saved_state.fake_tx(user_id, Moment.epoch())
+fn is_allowed(before: State, user_id: Str, make_edit: fn(edit State), role: Int = 0) -> Bool {
+  var after = copy before, tx = saved_state.fake_tx(user_id, Moment.epoch(), role)
   make_edit(edit after)
   saved_state.run_rules(before, after, edit tx)
   tx.broken_rule is none
@@ -82,4 +82,11 @@ test "a team has at most 1,000 wagon types" {
   expect (size == 1_000) == is_allowed(two_teams(), "bo", state => {
     for i in 0..size { add_wagon_type(edit state, "red", "{i}", owner: "red") }
   })
+}
+
+fn approve(edit state: State, team: Str) { state.track_owners.put(team, Approval { by: "admin" }) }
+
+test "only the admin says who is a track owner" {
+  expect is_allowed(two_teams(), "admin", state => approve(edit state, "red"), role: admin_role)
+  expect not is_allowed(two_teams(), "ann", state => approve(edit state, "red"))
 }
