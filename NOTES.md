@@ -19,3 +19,4 @@
 - A manager adds any account to a team by its name, with no invitation. Anyone may leave, except a team's last manager.
 - Accounts and teams are never deleted.
 - To someone outside a team, everything under its path is a 404.
+- While a track owner's approval is withdrawn, its routes are kept, but nobody can read, change or plan over them.

@@ -3,7 +3,7 @@ import error
 import server/http { SignedIn }
 import server/private_rows { Private, Reader }
 import server/saved_state { Tx }
-import ./state { Role, State, WagonType }
+import ./state { Role, Route, State, WagonType }
 
 pub type Action = plan | record | see_people | manage
 
@@ -62,4 +62,30 @@ pub fn writer_for(state: State, tx: Tx, team: Str, action: Action) -> Viewer {
 // Anyone may leave a team, but it takes a manager to remove someone else.
 pub fn to_remove(tx: Tx, member_id: Str) -> Action {
   if member_id == tx.user_id { :see_people } else { :manage }
+}
+
+// Someone who is changing the routes of a team that the admin has approved.
+pub check RouteEditor { pub readonly team: Text }
+
+pub fn track_owner_for(state: State, tx: Tx, team: Str) -> RouteEditor {
+  viewer = writer_for(state, tx, team, :record)
+  if not state.track_owners.has(viewer.team()) { fail error.forbidden(code: "not_a_track_owner") }
+  RouteEditor { team: viewer.team() }
+}
+
+// Fails with 404 unless the editor's team owns this route.
+pub fn RouteEditor.route(self, state: State, id: Str) -> Route {
+  route = error.found(state.routes.get(id))
+  if route.owner != @team { fail error.not_found() }
+  route
+}
+
+// Nobody keeps a route up to date once its owner's approval is withdrawn, so it's hidden.
+pub fn is_published(state: State, route: Route) -> Bool { state.track_owners.has(route.owner) }
+
+// Fails with 404 unless everyone may read this route.
+pub fn published_route(state: State, id: Str) -> Route {
+  route = error.found(state.routes.get(id))
+  if not is_published(state, route) { fail error.not_found() }
+  route
 }

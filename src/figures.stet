@@ -33,3 +33,12 @@ pub data Section is Json { name: Name, bands: Bands, max_kg_per_metre: LimitKg }
 pub fn Section.axle_limit(self, speed: SpeedKmh) -> LimitKg? {
   @bands.filter(band => speed <= band.up_to_kmh).min_by(band => band.up_to_kmh)?.max_axle_kg
 }
+
+// A route's sections, in order.
+pub type Sections = List<Section>
+  where 1 <= it.size <= 1_000 and has_distinct_names(it),
+    "must be 1 to 1,000 sections, each with a name of its own"
+
+fn has_distinct_names(sections: [Section]) -> Bool {
+  Set.of(sections.map(section => section.name)).size == sections.size
+}

@@ -4,6 +4,7 @@ import tasks
 import server/access_test { Customer }
 import server/request_search
 import server/scenarios { TestClient, anonymous, as_user, kill, start }
+import ./figures { Band, LimitKg, Section }
 
 fn with_server(scenario: fn()) {
   scenarios.run(main, settings: ["ADMIN_NAME=admin", "ADMIN_PASSWORD=admin password"], scenario)
@@ -141,12 +142,74 @@ test "only the admin approves a track owner, or withdraws that" with scenarios {
   })
 }
 
+// A section that allows 2,000 kg more on each axle at up to 80 km/h than it does at up to 120.
+fn section(name: Str, axle_kg: Int = 20_000, metre_kg: LimitKg = 8_000) -> Section {
+  bands = [
+    Band { up_to_kmh: 120, max_axle_kg: axle_kg },
+    Band { up_to_kmh: 80, max_axle_kg: axle_kg + 2_000 },
+  ]
+  Section { name, bands: copy bands[..], max_kg_per_metre: metre_kg }
+}
+
+fn coast(sections: List<Section>) -> Text {
+  json.object().put("name", "Coast").put("sections", sections).finish()
+}
+
+fn Crew.add_route(self, sections: List<Section>) -> Text {
+  @manager.post("{@path}/routes", coast(sections)).text_at("id")
+}
+
+test "a track owner records a route, which anyone signed in can read and nobody else can delete"
+    with scenarios {
+  with_server(() => {
+    (owner, rival, planner) =
+      (found_track_owner("ola"), found_track_owner("rex"), found_team("ann"))
+    id = owner.add_route([section("Plain"), section("Bridge")])
+    expect planner.manager.get("/routes").text_at("items.0.owner.name") == "ola rail"
+    expect planner.manager.get("/routes/{id}").json_at("sections.1")
+      == json.encode(section("Bridge"))
+    expect anonymous().get("/routes/{id}").status() == 401
+
+    expect planner.manager.post("{planner.path}/routes", coast([section("Plain")])).status() == 403
+    expect rival.manager.delete("{owner.path}/routes/{id}").status() == 404
+    expect rival.manager.delete("{rival.path}/routes/{id}").status() == 404
+    expect owner.manager.delete("{owner.path}/routes/{id}").status() == 204
+    expect planner.manager.get("/routes/{id}").status() == 404
+  })
+}
+
+test "a route is refused if it has no sections, repeats a name, or is stricter at a lower speed"
+    with scenarios {
+  with_server(() => {
+    owner = found_track_owner("ola")
+    stricter = coast([section("Plain")]).replace("22000", "19999")
+    for body in [coast([]), coast([section("Plain"), section("Plain")]), stricter] {
+      reply = owner.manager.post("{owner.path}/routes", body)
+      expect reply.status() == 400 and reply.text_at("field").starts_with("sections")
+    }
+  })
+}
+
+test "a track owner's routes are hidden while its approval is withdrawn" with scenarios {
+  with_server(() => {
+    owner = found_track_owner("ola")
+    id = owner.add_route([section("Plain")])
+    expect admin().delete("/track-owners/{owner.id}").status() == 204
+    expect owner.manager.get("/routes/{id}").status() == 404
+    expect owner.manager.get("/routes").int_at("items.size") == 0
+
+    expect admin().put("/track-owners/{owner.id}", "").status() == 200
+    expect owner.manager.get("/routes/{id}").status() == 200
+  })
+}
+
 // The next two tests find each route by themselves, and start from what this sets up.
 fn set_up_customer(name: Str) -> Customer {
   team = found_track_owner(name)
   (member, _) = team.add("{name}-member", "member")
   (spare, spare_seat) = team.add("{name}-spare", "manager")
   _ = team.add_wagon_type(hopper(name: "{name} hopper"))
+  _ = team.add_route([section("Plain"), section("Bridge")])
   Customer {
     people: [team.manager, member],
     staff: [admin()],
@@ -161,6 +224,8 @@ test "each route keeps customers apart" with scenarios {
   access_test.run(with_server, set_up_customer, [
     :shared_input("POST /teams/:team/members", "name"),  // A manager may add any account.
     :shared_reply("GET /track-owners"),
+    :shared_reply("GET /routes"),
+    :shared("/routes/:id"),  // Routes are published to everyone who signs in.
   ])
 }
 

@@ -2,7 +2,7 @@
 import server/private_rows { Private }
 import server/saved_state { Tx }
 import server/store
-import ./figures { Name, Wagon }
+import ./figures { Name, Sections, Wagon }
 
 pub data Team { name: Name, founder: Text }
 
@@ -31,6 +31,15 @@ pub const admin_role = 1
 
 pub data Approval { by: Text }
 
+// The sections are frozen so that reading a route doesn't copy them.
+pub data Route { owner: Text, name: Name, revision: Int, sections: Frozen<Sections> }
+
+pub data RouteIndexes { owner: store.Index<Text> }
+
+RouteIndexes is store.Indexes<Text, Route> {
+  fn add_keys(edit self, _id: Text, route: Route) { @owner.add(route.owner) }
+}
+
 pub type State {
   pub teams: store.Table<Text, Team, store.InMemory, TeamIndexes> = store.Table(),
 
@@ -42,6 +51,8 @@ pub type State {
 
   // The teams that may record routes.
   pub track_owners: store.Table<Text, Approval> = store.Table(),
+
+  pub routes: store.Table<Text, Route, store.InMemory, RouteIndexes> = store.Table(),
 }
 
 pub State is store.Tables
@@ -52,12 +63,16 @@ pub fn State.team_name(self, id: Str) -> Text {
   @teams.get(id)?.name else panic("a team is never removed")
 }
 
+fn State.acts_for_track_owner(self, user_id: Str, team: Str) -> Bool {
+  @seats.has((team, user_id)) and @track_owners.has(team)
+}
+
 pub State is saved_state.Stored {
   keeps_members = true
 
   fn rules(before: State, after: State, edit tx: Tx) {
     // A new table won't compile until it's listed here.
-    State { teams, seats, wagon_types, track_owners } = after
+    State { teams, seats, wagon_types, track_owners, routes } = after
 
     tx.guard_rule(
       "a member founds at most 20 teams",
@@ -115,5 +130,23 @@ pub State is saved_state.Stored {
 
     by_admin = track_owners.all_changes(before.track_owners, (_, _, _) => tx.role >= admin_role)
     tx.guard_rule("only the admin says who is a track owner", by_admin)
+
+    by_track_owner = routes.all_changes(before.routes, (_, old_route, new_route) => {
+      (old_route is not some(was) or before.acts_for_track_owner(tx.user_id, was.owner))
+        and (new_route is not some(now) or before.acts_for_track_owner(tx.user_id, now.owner))
+    })
+
+    kept_by_track_owner = tx.keeps_rule("only its track owner changes a route", by_track_owner)
+    proved require kept_by_track_owner
+
+    tx.guard_rule(
+      "a track owner has at most 1,000 routes",
+      routes.all_new_values(
+        before.routes,
+        route => route.owner,
+        owner => routes.count_by(it => it.owner, owner) <= 1_000,
+      ),
+      message: "The team has too many routes.",
+    )
   }
 }

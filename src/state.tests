@@ -1,4 +1,5 @@
 // These tests break each rule in `State.rules` on purpose, since the routes never do.
+import ./figures { Band, Section }
 
 // Returns whether the rules let `user_id` make this edit to `before`.
 fn is_allowed(before: State, user_id: Str, make_edit: fn(edit State), role: Int = 0) -> Bool {
@@ -89,4 +90,42 @@ fn approve(edit state: State, team: Str) { state.track_owners.put(team, Approval
 test "only the admin says who is a track owner" {
   expect is_allowed(two_teams(), "admin", state => approve(edit state, "red"), role: admin_role)
   expect not is_allowed(two_teams(), "ann", state => approve(edit state, "red"))
+}
+
+fn put_route(edit state: State, id: Str, owner: Str, revision: Int = 1) {
+  section = Section {
+    name: "Bridge",
+    bands: [Band { up_to_kmh: 100, max_axle_kg: 20_000 }],
+    max_kg_per_metre: 8_000,
+  }
+
+  state.routes.put(id, Route { owner, name: "Coast", revision, sections: Frozen.of([section]) })
+}
+
+// Both teams are track owners, and "red" has the route "coast".
+fn with_route() -> State {
+  var state = two_teams()
+  approve(edit state, "red")
+  approve(edit state, "blue")
+  put_route(edit state, "coast", owner: "red")
+  state
+}
+
+test "only its track owner changes a route" {
+  expect is_allowed(with_route(), "bo", state => put_route(edit state, "coast", "red", revision: 2))
+  expect not is_allowed(with_route(), "cy", state => state.routes.remove("coast"))
+  expect not is_allowed(
+    with_route(),
+    "cy",
+    state => put_route(edit state, "coast", "blue", revision: 2),
+  )
+  expect not is_allowed(with_route(), "cy", state => put_route(edit state, "hill", "red"))
+  expect not is_allowed(two_teams(), "ann", state => put_route(edit state, "hill", "red"))
+}
+
+test "a track owner has at most 1,000 routes" {
+  size = each(1_000, 1_001)
+  expect (size == 1_000) == is_allowed(with_route(), "cy", state => {
+    for i in 0..size { put_route(edit state, "{i}", "blue") }
+  })
 }
