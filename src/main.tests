@@ -190,6 +190,44 @@ test "a route is refused if it has no sections, repeats a name, or is stricter a
   })
 }
 
+fn Crew.set_limits(self, route: Str, changed: Section) -> scenarios.Reply {
+  body = json.object().put("bands", changed.bands).put("max_kg_per_metre", changed.max_kg_per_metre)
+  @manager.put("{@path}/routes/{route}/sections/{changed.name.percent_encode()}", body.finish())
+}
+
+fn Crew.replace_route(self, route: Str, revision: Int, sections: List<Section>) -> scenarios.Reply {
+  body = json.object().put("revision", revision).put("name", "Coast").put("sections", sections)
+  @manager.put("{@path}/routes/{route}", body.finish())
+}
+
+test "a route can't be replaced by someone who hasn't seen its latest limits" with scenarios {
+  with_server(() => {
+    owner = found_track_owner("ola")
+    id = owner.add_route([section("Plain"), section("Up / Down")])
+    expect owner.set_limits(id, section("Up / Down", 18_000)).int_at("revision") == 2
+    expect owner.set_limits(id, section("Tunnel")).status() == 404
+
+    expect owner.replace_route(id, revision: 1, [section("Tunnel")]).status() == 409
+    expect owner.manager.get("/routes/{id}").json_at("sections")
+      == json.encode([section("Plain"), section("Up / Down", 18_000)])
+    expect owner.replace_route(id, revision: 2, [section("Tunnel")]).int_at("revision") == 3
+    expect owner.manager.get("/routes/{id}").json_at("sections") == json.encode([section("Tunnel")])
+  })
+}
+
+test "changes that are made at once to different sections are all kept" with scenarios {
+  with_server(() => {
+    owner = found_track_owner("ola")
+    id = owner.add_route(List.filled_by(3, i => section("S{i}")))
+    lowered = List.filled_by(3, i => section("S{i}", 15_000 + i))
+    statuses =
+      simulate(only: [], () => tasks.map_index(3, i => owner.set_limits(id, lowered[i]).status()))
+
+    expect statuses == [200, 200, 200]
+    expect owner.manager.get("/routes/{id}").json_at("sections") == json.encode(lowered)
+  })
+}
+
 test "a track owner's routes are hidden while its approval is withdrawn" with scenarios {
   with_server(() => {
     owner = found_track_owner("ola")
@@ -209,7 +247,8 @@ fn set_up_customer(name: Str) -> Customer {
   (member, _) = team.add("{name}-member", "member")
   (spare, spare_seat) = team.add("{name}-spare", "manager")
   _ = team.add_wagon_type(hopper(name: "{name} hopper"))
-  _ = team.add_route([section("Plain"), section("Bridge")])
+  route = team.add_route([section("Plain"), section("Bridge")])
+  _ = team.set_limits(route, section("Bridge", 18_000))
   Customer {
     people: [team.manager, member],
     staff: [admin()],

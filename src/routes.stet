@@ -1,10 +1,11 @@
 // The handlers for rail routes, which track owners record and everyone reads.
+import error
 import format
 import json { Json }
 import server/http { Created, Reply, Request, Response, SignedIn }
 import server/verbs { Verbs }
 import ./access
-import ./figures { Name, Sections }
+import ./figures { Bands, LimitKg, Name, Section, Sections }
 import ./paging { Page, Wanted }
 import ./state { database, Route, State }
 import ./track_owners { TrackOwner }
@@ -12,11 +13,13 @@ import ./track_owners { TrackOwner }
 pub fn add_routes(edit router: http.Router<Text>) {
   router.read("GET /routes", list)
   router.read("GET /routes/:id", show)
+  router.write("PUT /teams/:team/routes/:id/sections/:name*", set_limits)
   router.write("DELETE /teams/:team/routes/:id", delete)
 
   // These take all of a route's sections at once.
   router.with(http.Options { max_body: 4_000_000 }, group => {
     group.write("POST /teams/:team/routes", create)
+    group.write("PUT /teams/:team/routes/:id", replace_one)
   })
 }
 
@@ -58,6 +61,50 @@ fn create(caller: SignedIn<Text>, request: Request, team: Str, new: NewRoute) ->
 
     state.routes.insert(id, route)
     Created(summary(state, id, route)).respond()
+  })
+}
+
+// `revision` is the one that the client last read, so that it can't undo a limit that it never saw.
+data Replacement is Json { revision: Int, name: Name, sections: Sections }
+
+fn replace_one(
+  caller: SignedIn<Text>,
+  request: Request,
+  team: Str,
+  id: Str,
+  body: Replacement,
+) -> Response {
+  database.write(request, caller, (state, tx) => {
+    current = access.track_owner_for(state, tx, team).route(state, id)
+    if body.revision != current.revision { fail error.conflict(code: "stale_revision") }
+
+    route = current.revised(body.name, body.sections)
+    state.routes.put(id, route)
+    http.json_of(200, summary(state, id, route))
+  })
+}
+
+data Limits is Json { bands: Bands, max_kg_per_metre: LimitKg }
+
+// Changes the limits of one section, and leaves the others as they are.
+fn set_limits(
+  caller: SignedIn<Text>,
+  request: Request,
+  team: Str,
+  id: Str,
+  name: http.WithSlashes,
+  limits: Limits,
+) -> Response {
+  database.write(request, caller, (state, tx) => {
+    current = access.track_owner_for(state, tx, team).route(state, id)
+    var sections: List<Section> = copy current.sections[..]
+    edit section = sections.first_where(it => it.name == name.text) else fail error.not_found()
+    section.bands = limits.bands
+    section.max_kg_per_metre = limits.max_kg_per_metre
+
+    route = current.revised(current.name, sections)
+    state.routes.put(id, route)
+    http.json_of(200, summary(state, id, route))
   })
 }
 

@@ -34,6 +34,10 @@ pub data Approval { by: Text }
 // The sections are frozen so that reading a route doesn't copy them.
 pub data Route { owner: Text, name: Name, revision: Int, sections: Frozen<Sections> }
 
+pub fn Route.revised(self, name: Name, take sections: Sections) -> Route {
+  Route { owner: @owner, name, revision: @revision + 1, sections: Frozen.of(sections) }
+}
+
 pub data RouteIndexes { owner: store.Index<Text> }
 
 RouteIndexes is store.Indexes<Text, Route> {
@@ -138,6 +142,16 @@ pub State is saved_state.Stored {
 
     kept_by_track_owner = tx.keeps_rule("only its track owner changes a route", by_track_owner)
     proved require kept_by_track_owner
+
+    is_revised = routes.all_changes(before.routes, (_, old_route, new_route) => {
+      match (old_route, new_route) {
+        (some(was), some(now)) => now.revision > was.revision or now == was
+        else => true
+      }
+    })
+
+    kept_revised = tx.keeps_rule("a route that changes gets a higher revision", is_revised)
+    proved require kept_revised
 
     tx.guard_rule(
       "a track owner has at most 1,000 routes",

@@ -123,6 +123,16 @@ test "only its track owner changes a route" {
   expect not is_allowed(two_teams(), "ann", state => put_route(edit state, "hill", "red"))
 }
 
+test "a route that changes gets a higher revision" {
+  revision = each(0, 1, 2)
+  expect (revision == 2) == is_allowed(with_route(), "bo", state => {
+    _ = state.routes.update("coast", route => {
+      route.name = "Shore"
+      route.revision = revision
+    })
+  })
+}
+
 test "a track owner has at most 1,000 routes" {
   size = each(1_000, 1_001)
   expect (size == 1_000) == is_allowed(with_route(), "cy", state => {
