@@ -1,7 +1,7 @@
 # Notes
 
 ## Open questions about the spec
-- **What if the speed is above a section's fastest band?** The section gives no axle limit there, so the answer is `unusable`, with the reason `speed`. We don't assume that the train slows down for it.
+- **What if the speed is above a section's fastest band?** The section gives no axle limit there, so the answer is `unusable`, limited by `speed`. We don't assume that the train slows down for it.
 - **Does a wagon have a greatest load of its own?** The spec gives it none, so the payload is only what the track allows, and can be more than the wagon is built for. The weight is taken to be spread evenly over the axles and the length.
 - **Who is a track owner?** A team that the operator's admin has approved, since anyone can sign up. Every signed-in caller can read its routes. Wagon types are private to their team.
 - **Can routes share a section?** No. A section belongs to one route, so track that two routes use has to be changed in both.

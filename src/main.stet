@@ -12,6 +12,7 @@ import server/private_rows
 import server/saved_state
 import ./access
 import ./accounts
+import ./planning
 import ./routes
 import ./state { admin_role, database }
 import ./teams
@@ -24,6 +25,7 @@ claim never uses private_rows.read_as except [access.viewer_for, access.writer_f
 
 fn add_routes(edit router: http.Router<Text>) {
   accounts.add_routes(edit router)
+  planning.add_routes(edit router)
   routes.add_routes(edit router)
   teams.add_routes(edit router)
   track_owners.add_routes(edit router)

@@ -241,14 +241,76 @@ test "a track owner's routes are hidden while its approval is withdrawn" with sc
   })
 }
 
+// A track owner's route, and another team's hopper.
+data Trip { owner: Crew, planners: Crew, route: Text, wagon_type: Text }
+
+fn plan_trip(sections: List<Section>) -> Trip {
+  (owner, planners) = (found_track_owner("ola"), found_team("ann"))
+  Trip {
+    owner,
+    planners,
+    route: owner.add_route(sections),
+    wagon_type: planners.add_wagon_type(hopper()),
+  }
+}
+
+fn Trip.path(self, page: Str, speed: Int) -> Text {
+  "{@planners.path}/{page}?route={@route}&wagon_type={@wagon_type}&speed_kmh={speed}"
+}
+
+fn Trip.ask(self, speed: Int) -> scenarios.Reply { @planners.manager.get(@path("payload", speed)) }
+
+test "a planner is told the payload and the weakest section, which can change with the speed"
+    with scenarios {
+  with_server(() => {
+    trip = plan_trip([section("Plain"), section("Bridge", 25_000, metre_kg: 6_000)])
+    for (speed, kg, weakest, limit) in [
+      (120, 58_000, "Plain", "axle_load"),
+      (81, 58_000, "Plain", "axle_load"),
+      (80, 62_240, "Bridge", "metre_load"),
+    ] {
+      reply = trip.ask(speed)
+      expect reply.text_at("status") == "usable" and reply.int_at("payload_kg") == kg
+      expect reply.text_at("weakest_section") == weakest and reply.text_at("limited_by") == limit
+    }
+  })
+}
+
+test "a route is unusable if the tare is too heavy or the speed too high, and has no payload"
+    with scenarios {
+  with_server(() => {
+    trip = plan_trip([section("Plain"), section("Trestle", 5_000)])
+    heavy = trip.ask(100)
+    expect heavy.text_at("status") == "unusable" and heavy.text_at("weakest_section") == "Trestle"
+    expect heavy.int_at("excess_kg") == 2_000 and not heavy.contains("payload_kg")
+    expect trip.ask(80).int_at("payload_kg") == 6_000
+
+    fast = trip.ask(121)
+    expect fast.text_at("status") == "unusable" and fast.text_at("limited_by") == "speed"
+    expect not fast.contains("payload_kg")
+  })
+}
+
+test "a question needs a speed in range, a known route, and a wagon type of the team's own"
+    with scenarios {
+  with_server(() => {
+    trip = plan_trip([section("Plain")])
+    expect trip.ask(0).status() == 400 and trip.ask(1_001).status() == 400
+    expect Trip { ..trip, route: "nowhere" }.ask(100).status() == 404
+    expect Trip { ..trip, planners: trip.owner }.ask(100).status() == 404
+  })
+}
+
 // The next two tests find each route by themselves, and start from what this sets up.
 fn set_up_customer(name: Str) -> Customer {
   team = found_track_owner(name)
   (member, _) = team.add("{name}-member", "member")
   (spare, spare_seat) = team.add("{name}-spare", "manager")
-  _ = team.add_wagon_type(hopper(name: "{name} hopper"))
+  wagon_type = team.add_wagon_type(hopper(name: "{name} hopper"))
   route = team.add_route([section("Plain"), section("Bridge")])
   _ = team.set_limits(route, section("Bridge", 18_000))
+  trip = Trip { owner: team, planners: team, route, wagon_type }
+  _ = trip.ask(100)
   Customer {
     people: [team.manager, member],
     staff: [admin()],
@@ -263,6 +325,7 @@ test "each route keeps customers apart" with scenarios {
   access_test.run(with_server, set_up_customer, [
     :shared_input("POST /teams/:team/members", "name"),  // A manager may add any account.
     :shared_reply("GET /track-owners"),
+    :shared_input("GET /teams/:team/payload", "route"),
     :shared_reply("GET /routes"),
     :shared("/routes/:id"),  // Routes are published to everyone who signs in.
   ])

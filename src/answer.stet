@@ -1,0 +1,53 @@
+// A payload as planners are told it.
+import format
+import json { Json }
+import ./figures { Section, SpeedKmh, Wagon }
+import ./payload { Allowance, Limit }
+
+pub type Status = usable | unusable
+pub type Cause = axle_load | metre_load | speed
+
+// Only a usable verdict has a payload. `excess_kg` is how far the tare alone is over the limit.
+pub data Verdict is Json {
+  status: Status,
+  payload_kg: Int? = none,
+  limited_by: Cause,
+  excess_kg: Int? = none,
+}
+
+table cause(limit: Limit) -> Cause {
+  :axle_load  => :axle_load
+  :metre_load => :metre_load
+}
+
+pub fn verdict(allowance: Allowance) -> Verdict {
+  claim match allowance {
+    :payload(kg, _) => result.status is :usable and result.payload_kg == kg
+    else => result.status is :unusable and result.payload_kg is none
+  }
+
+  match allowance {
+    :payload(kg, limit) => Verdict { status: :usable, payload_kg: kg, limited_by: cause(limit) }
+    :overweight(excess_kg, limit) => Verdict {
+      status: :unusable,
+      limited_by: cause(limit),
+      excess_kg,
+    }
+    :too_fast => Verdict { status: :unusable, limited_by: :speed }
+  }
+}
+
+pub data Answer is Json { verdict: format.Flat<Verdict>, weakest_section: Text }
+
+// The answer is the verdict on the weakest section, so src/payload.stet's claims hold of it.
+pub fn over(sections: [Section], wagon: Wagon, speed: SpeedKmh) -> Answer {
+  require not sections.is_empty()
+  claim result.verdict.value == verdict(payload.weakest(sections, wagon, speed).allowance)
+  claim result.weakest_section == sections[payload.weakest(sections, wagon, speed).index].name
+
+  weakest = payload.weakest(sections, wagon, speed)
+  Answer {
+    verdict: format.Flat(verdict(weakest.allowance)),
+    weakest_section: sections[weakest.index].name,
+  }
+}
