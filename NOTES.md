@@ -20,3 +20,4 @@
 - Accounts and teams are never deleted.
 - To someone outside a team, everything under its path is a 404.
 - While a track owner's approval is withdrawn, its routes are kept, but nobody can read, change or plan over them.
+- Reused answers are kept in memory, so one is also worked out again after a restart, or if the cache was full.

@@ -3,7 +3,7 @@ import json
 import tasks
 import server/access_test { Customer }
 import server/request_search
-import server/scenarios { TestClient, anonymous, as_user, kill, start }
+import server/scenarios { TestClient, anonymous, as_user, kill, start, wait }
 import ./figures { Band, LimitKg, Section }
 
 fn with_server(scenario: fn()) {
@@ -298,6 +298,74 @@ test "a question needs a speed in range, a known route, and a wagon type of the 
     expect trip.ask(0).status() == 400 and trip.ask(1_001).status() == 400
     expect Trip { ..trip, route: "nowhere" }.ask(100).status() == 404
     expect Trip { ..trip, planners: trip.owner }.ask(100).status() == 404
+  })
+}
+
+test "an answer is reused until a section or the wagon type changes" with scenarios {
+  with_server(() => {
+    trip = plan_trip([section("Plain"), section("Bridge")])
+    first = trip.ask(100)
+    wait(48h)
+    expect trip.ask(100).body == first.body
+
+    _ = trip.owner.set_limits(trip.route, section("Bridge", 18_000))
+    lowered = trip.ask(100)
+    expect lowered.int_at("payload_kg") == 50_000 and lowered.text_at("weakest_section") == "Bridge"
+    expect lowered.text_at("computed_at") != first.text_at("computed_at")
+
+    wagon_path = "{trip.planners.path}/wagon-types/{trip.wagon_type}"
+    _ = trip.planners.manager.put(wagon_path, hopper(23_000))
+    expect trip.ask(100).int_at("payload_kg") == 49_000
+
+    _ = trip.owner.replace_route(trip.route, revision: 2, [section("Tunnel", 16_000)])
+    expect trip.ask(100).int_at("payload_kg") == 41_000
+  })
+}
+
+test "an answer isn't reused for another route, or for another team" with scenarios {
+  with_server(() => {
+    trip = plan_trip([section("Plain")])
+    first = trip.ask(100)
+    wait(1s)
+    branch = Trip { ..trip, route: trip.owner.add_route([section("Plain", 16_000)]) }
+    expect branch.ask(100).int_at("payload_kg") == 42_000
+
+    theirs = Trip { ..trip, planners: trip.owner, wagon_type: trip.owner.add_wagon_type(hopper()) }
+    expect theirs.ask(100).text_at("computed_at") != first.text_at("computed_at")
+  })
+}
+
+test "an answer isn't given again once its route, its wagon type or the planner has gone"
+    with scenarios {
+  with_server(() => {
+    trip = plan_trip([section("Plain")])
+    (bo, seat) = trip.planners.add("bo", "member")
+    expect bo.get(trip.path("payload", 100)).status() == 200
+
+    removal = match each(0..4) {
+      0 => trip.owner.manager.delete("{trip.owner.path}/routes/{trip.route}")
+      1 => admin().delete("/track-owners/{trip.owner.id}")
+      2 => bo.delete("{trip.planners.path}/wagon-types/{trip.wagon_type}")
+      else => trip.planners.manager.delete(seat)
+    }
+
+    expect removal.status() == 204 and bo.get(trip.path("payload", 100)).status() == 404
+  })
+}
+
+test "questions that race with a lower limit leave no old answer behind" with scenarios {
+  with_server(() => {
+    trip = plan_trip([section("Bridge")])
+    payloads = simulate(only: [], () => tasks.map_index(3, i => {
+      if i == 0 {
+        expect trip.owner.set_limits(trip.route, section("Bridge", 18_000)).status() == 200
+      }
+
+      trip.ask(100).int_at("payload_kg")
+    }))
+
+    expect payloads[0] == 50_000 and payloads.all(kg => kg is 50_000 | 58_000)
+    expect trip.ask(100).int_at("payload_kg") == 50_000
   })
 }
 
