@@ -369,6 +369,16 @@ test "questions that race with a lower limit leave no old answer behind" with sc
   })
 }
 
+test "a planner downloads a route's limits as CSV" with scenarios {
+  with_server(() => {
+    trip = plan_trip([section("Plain"), section("Bridge", 18_000)])
+    sheet = trip.planners.manager.get(trip.path("limits.csv", 80))
+    expect sheet.header("content-type") == "text/csv; charset=utf-8"
+    expect sheet.body.lines()[2]
+      == "Bridge,80,20000,8000,80000,112320,22000,usable,58000,axle_load,true"
+  })
+}
+
 // The next two tests find each route by themselves, and start from what this sets up.
 fn set_up_customer(name: Str) -> Customer {
   team = found_track_owner(name)
@@ -378,7 +388,7 @@ fn set_up_customer(name: Str) -> Customer {
   route = team.add_route([section("Plain"), section("Bridge")])
   _ = team.set_limits(route, section("Bridge", 18_000))
   trip = Trip { owner: team, planners: team, route, wagon_type }
-  _ = trip.ask(100)
+  for page in ["payload", "limits.csv"] { _ = member.get(trip.path(page, 100)) }
   Customer {
     people: [team.manager, member],
     staff: [admin()],
@@ -394,6 +404,7 @@ test "each route keeps customers apart" with scenarios {
     :shared_input("POST /teams/:team/members", "name"),  // A manager may add any account.
     :shared_reply("GET /track-owners"),
     :shared_input("GET /teams/:team/payload", "route"),
+    :shared_input("GET /teams/:team/limits.csv", "route"),
     :shared_reply("GET /routes"),
     :shared("/routes/:id"),  // Routes are published to everyone who signs in.
   ])

@@ -2,19 +2,29 @@
 import format
 import json { Json }
 import server/cached
-import server/http { SignedIn }
+import server/http { Response, SignedIn }
+import server/sheets
 import server/verbs { Verbs }
 import ./access
 import ./answer { Answer }
 import ./figures { SpeedKmh, Wagon }
-import ./state { database }
+import ./limits_sheet
+import ./state { database, Route }
 
 pub fn add_routes(edit router: http.Router<Text>) {
   router.read("GET /teams/:team/payload", show_payload)
+  router.read("GET /teams/:team/limits.csv", download_limits)
 }
 
 // What a planner picks: a route and a wagon type, by their ids, and a running speed.
 data Choice is http.Query { route: Text, wagon_type: Text, speed_kmh: SpeedKmh }
+
+// Returns the route and the wagon as they both were at one moment.
+fn Choice.look_up(self, caller: SignedIn<Text>, team: Str) -> (Route, Wagon) {
+  state = database.state()
+  wagon_type = access.viewer_for(state, caller, team, :plan).wagon_type(state, @wagon_type)
+  (access.published_route(state, @route), wagon_type.wagon)
+}
 
 // An answer is reused for the same question. This has all that the answer depends on, so after a
 // change to the route or the wagon's figures, the old one is never found again. The team is here so
@@ -24,10 +34,7 @@ data Question is Json { team: Text, route: Text, revision: Int, wagon: Wagon, sp
 data DatedAnswer is Json { answer: format.Flat<Answer>, route_revision: Int, computed_at: Moment }
 
 fn show_payload(caller: SignedIn<Text>, team: Str, choice: Choice) -> DatedAnswer {
-  // The question and the answer have to come from one reading of the state.
-  state = database.state()
-  wagon = access.viewer_for(state, caller, team, :plan).wagon_type(state, choice.wagon_type).wagon
-  route = access.published_route(state, choice.route)
+  (route, wagon) = choice.look_up(caller, team)
   question = Question {
     team,
     route: choice.route,
@@ -41,4 +48,9 @@ fn show_payload(caller: SignedIn<Text>, team: Str, choice: Choice) -> DatedAnswe
     route_revision: question.revision,
     computed_at: Clock.now(),
   })
+}
+
+fn download_limits(caller: SignedIn<Text>, team: Str, choice: Choice) -> Response {
+  (route, wagon) = choice.look_up(caller, team)
+  sheets.download("limits.csv", limits_sheet.write(route.sections, wagon, choice.speed_kmh))
 }
