@@ -21,3 +21,4 @@
 - To someone outside a team, everything under its path is a 404.
 - While a track owner's approval is withdrawn, its routes are kept, but nobody can read, change or plan over them.
 - Reused answers are kept in memory, so one is also worked out again after a restart, or if the cache was full.
+- A key belongs to its team, so it goes on working after the manager who made it has left, until it's revoked.

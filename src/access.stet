@@ -1,6 +1,8 @@
 // Who may do what. Handlers don't test the caller themselves.
 import error
+import server/api_keys
 import server/http { SignedIn }
+import server/members { Members }
 import server/private_rows { Private, Reader }
 import server/saved_state { Tx }
 import ./state { Role, Route, State, WagonType }
@@ -48,7 +50,24 @@ pub fn viewer_for(state: State, caller: SignedIn<Text>, team: Str, action: Actio
   Viewer { reader: private_rows.read_as(team) }
 }
 
-// The same inside a change, for whoever the change is made for.
+// The options of the routes that a team's key may call. A key gets into no other route.
+pub const open_to_keys = http.Options { caller_kinds: ["_", "team_key"] }
+
+// Like `viewer_for` with `:plan`, but it also accepts one of the team's keys.
+pub fn planner_for(state: State, accounts: Members, caller: SignedIn<Text>, team: Str) -> Viewer {
+  claim if succeeds {
+    state.seats.row((result.reader.owner, caller.id)) is not none
+      or api_keys.team_of(accounts, caller) == result.reader.owner
+  }
+
+  if api_keys.team_of(accounts, caller) == team {
+    return Viewer { reader: private_rows.read_as(team) }
+  }
+
+  viewer_for(state, caller, team, :plan)
+}
+
+// Like `viewer_for` inside a change, for whoever the change is made for.
 pub fn writer_for(state: State, tx: Tx, team: Str, action: Action) -> Viewer {
   claim if succeeds {
     state.seats.row((result.reader.owner, tx.user_id)) is not none

@@ -15,18 +15,24 @@ import ./accounts
 import ./planning
 import ./routes
 import ./state { admin_role, database }
+import ./team_keys
 import ./teams
 import ./track_owners
 import ./wagon_types
 
-// A saved wagon type can only be read for someone in its team. That takes this claim and those in
-// src/access.stet.
-claim never uses private_rows.read_as except [access.viewer_for, access.writer_for]
+// A saved wagon type can only be read for its team's people and keys. That takes this claim and
+// those in src/access.stet.
+claim never uses private_rows.read_as except [
+  access.viewer_for,
+  access.planner_for,
+  access.writer_for,
+]
 
 fn add_routes(edit router: http.Router<Text>) {
   accounts.add_routes(edit router)
   planning.add_routes(edit router)
   routes.add_routes(edit router)
+  team_keys.add_routes(edit router)
   teams.add_routes(edit router)
   track_owners.add_routes(edit router)
   wagon_types.add_routes(edit router)

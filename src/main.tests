@@ -379,22 +379,80 @@ test "a planner downloads a route's limits as CSV" with scenarios {
   })
 }
 
+fn ask_for_key(client: TestClient, team: Crew) -> scenarios.Reply {
+  client.post("{team.path}/keys", "label=planner&password={client.name}+password", :form)
+}
+
+// Returns a tool that has a new key of the team's, and the key's path.
+fn Crew.add_key(self, manager: TestClient) -> (TestClient, Text) {
+  key = ask_for_key(manager, self)
+  tool = as_user("{manager.name}-tool").with_header("authorization", "Bearer {key.text_at("key")}")
+  (tool, "{@path}/keys/{key.text_at("id")}")
+}
+
+test "a key plans for its own team and changes nothing, until it's revoked" with scenarios {
+  with_server(() => {
+    trip = plan_trip([section("Plain")])
+    team = trip.planners
+    (tool, key_path) = team.add_key(team.manager)
+    expect tool.get("/routes").text_at("items.0.id") == trip.route
+    expect tool.get("{team.path}/wagon-types").text_at("items.0.id") == trip.wagon_type
+    expect tool.get(trip.path("payload", 100)).body == trip.ask(100).body
+    expect tool.get(trip.path("limits.csv", 100)).status() == 200
+
+    expect tool.post("{team.path}/wagon-types", hopper()).status() == 401
+    expect trip.owner.add_key(trip.owner.manager).0.get(trip.path("payload", 100)).status() == 404
+
+    expect team.manager.delete(key_path).status() == 204
+    expect tool.get(trip.path("payload", 100)).status() == 401
+  })
+}
+
+test "only a manager makes a key, with their password, and it outlasts them" with scenarios {
+  with_server(() => {
+    team = found_team("ann")
+    expect ask_for_key(team.add("bo", "member").0, team).status() == 403
+    expect ask_for_key(sign_up("di"), team).status() == 404
+    expect team.manager.post("{team.path}/keys", "label=planner&password=wrong+password", :form)
+        .status()
+      == 403
+    expect team.manager.get("{team.path}/keys").int_at("items.size") == 0
+
+    (cy, seat) = team.add("cy", "manager")
+    (tool, _) = team.add_key(cy)
+    expect team.manager.delete(seat).status() == 204
+    expect tool.get("{team.path}/wagon-types").status() == 200
+    expect team.manager.get("{team.path}/keys").text_at("items.0.label") == "planner"
+  })
+}
+
 // The next two tests find each route by themselves, and start from what this sets up.
 fn set_up_customer(name: Str) -> Customer {
   team = found_track_owner(name)
   (member, _) = team.add("{name}-member", "member")
   (spare, spare_seat) = team.add("{name}-spare", "manager")
+  (tool, _) = team.add_key(team.manager)
+  (old_tool, old_key) = team.add_key(team.manager)
   wagon_type = team.add_wagon_type(hopper(name: "{name} hopper"))
   route = team.add_route([section("Plain"), section("Bridge")])
   _ = team.set_limits(route, section("Bridge", 18_000))
   trip = Trip { owner: team, planners: team, route, wagon_type }
   for page in ["payload", "limits.csv"] { _ = member.get(trip.path(page, 100)) }
   Customer {
-    people: [team.manager, member],
+    people: [team.manager, member, tool],
     staff: [admin()],
     staff_only: ["PUT DELETE /track-owners/:team"],
-    refused: [(member, "POST DELETE /teams/:team/members/*")],
-    leavers: [(spare, team.manager.new_request("DELETE", spare_seat, ""))],
+    refused: [
+      (member, "POST DELETE /teams/:team/members/*"),
+      (member, "/teams/:team/keys/*"),
+      (tool, "POST PUT DELETE /* except /join /login"),
+      (tool, "/teams/:team/keys/*"),
+      (tool, "/teams/:team/members/*"),
+    ],
+    leavers: [
+      (spare, team.manager.new_request("DELETE", spare_seat, "")),
+      (old_tool, team.manager.new_request("DELETE", old_key, "")),
+    ],
   }
 }
 

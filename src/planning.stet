@@ -12,8 +12,10 @@ import ./limits_sheet
 import ./state { database, Route }
 
 pub fn add_routes(edit router: http.Router<Text>) {
-  router.read("GET /teams/:team/payload", show_payload)
-  router.read("GET /teams/:team/limits.csv", download_limits)
+  router.with(access.open_to_keys, group => {
+    group.read("GET /teams/:team/payload", show_payload)
+    group.read("GET /teams/:team/limits.csv", download_limits)
+  })
 }
 
 // What a planner picks: a route and a wagon type, by their ids, and a running speed.
@@ -22,8 +24,8 @@ data Choice is http.Query { route: Text, wagon_type: Text, speed_kmh: SpeedKmh }
 // Returns the route and the wagon as they both were at one moment.
 fn Choice.look_up(self, caller: SignedIn<Text>, team: Str) -> (Route, Wagon) {
   state = database.state()
-  wagon_type = access.viewer_for(state, caller, team, :plan).wagon_type(state, @wagon_type)
-  (access.published_route(state, @route), wagon_type.wagon)
+  viewer = access.planner_for(state, database.members(), caller, team)
+  (access.published_route(state, @route), viewer.wagon_type(state, @wagon_type).wagon)
 }
 
 // An answer is reused for the same question. This has all that the answer depends on, so after a

@@ -11,8 +11,11 @@ import ./state { database, Route, State }
 import ./track_owners { TrackOwner }
 
 pub fn add_routes(edit router: http.Router<Text>) {
-  router.read("GET /routes", list)
-  router.read("GET /routes/:id", show)
+  router.with(access.open_to_keys, group => {
+    group.read("GET /routes", list)
+    group.read("GET /routes/:id", show)
+  })
+
   router.write("PUT /teams/:team/routes/:id/sections/:name*", set_limits)
   router.write("DELETE /teams/:team/routes/:id", delete)
 

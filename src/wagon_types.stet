@@ -9,8 +9,11 @@ import ./paging { Page, Wanted }
 import ./state { database, WagonType }
 
 pub fn add_routes(edit router: http.Router<Text>) {
-  router.read("GET /teams/:team/wagon-types", list)
-  router.read("GET /teams/:team/wagon-types/:id", show)
+  router.with(access.open_to_keys, group => {
+    group.read("GET /teams/:team/wagon-types", list)
+    group.read("GET /teams/:team/wagon-types/:id", show)
+  })
+
   router.write("POST /teams/:team/wagon-types", create)
   router.write("PUT /teams/:team/wagon-types/:id", replace_one)
   router.write("DELETE /teams/:team/wagon-types/:id", delete)
@@ -38,8 +41,9 @@ fn list(
   team: Str,
   wanted: Wanted,
 ) -> Page<WagonTypeResponse> {
+  accounts = database.members()
   database.read(request, state => {
-    viewer = access.viewer_for(state, caller, team, :plan)
+    viewer = access.planner_for(state, accounts, caller, team)
     rows = state.wagon_types.all().under(viewer.team())
     paging.reply(rows.page(wanted.from, wanted.limit, ((_, id), stored) => {
       response_for(id, try viewer.read_wagon_type(stored))
@@ -49,7 +53,8 @@ fn list(
 
 fn show(caller: SignedIn<Text>, team: Str, id: Str) -> WagonTypeResponse {
   state = database.state()
-  response_for(id, access.viewer_for(state, caller, team, :plan).wagon_type(state, id))
+  viewer = access.planner_for(state, database.members(), caller, team)
+  response_for(id, viewer.wagon_type(state, id))
 }
 
 fn create(caller: SignedIn<Text>, request: Request, team: Str, body: WagonTypeBody) -> Response {

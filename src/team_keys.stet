@@ -1,0 +1,49 @@
+// The routes by which a team's managers give keys to its planning tools.
+import json { Json }
+import server/account
+import server/api_keys
+import server/http { Request, Response, SignedIn }
+import server/members
+import server/verbs { Verbs }
+import ./access
+import ./state { database }
+
+pub fn add_routes(edit router: http.Router<Text>) {
+  router.read("GET /teams/:team/keys", list)
+  router.write("DELETE /teams/:team/keys/:id", revoke)
+  router.with(members.slow, group => group.write("POST /teams/:team/keys", create))
+}
+
+// This needs the manager's password, so that a stolen session can't make a key. The library adds
+// the key's text to the response, and never shows it again.
+fn create(caller: SignedIn<Text>, request: Request, team: Str) -> Response {
+  (password, label) = (account.password_if_sent(request), account.text_in(request, "label"))
+  api_keys.create(
+    request,
+    caller,
+    password,
+    label,
+    database,
+    password_grace: 0s,
+    (state, tx, key) => {
+      _ = access.writer_for(state, tx, team, :manage)
+      http.json_of(201, key)
+    },
+    rights: :team(team),
+  )
+}
+
+data Keys is Json { items: List<api_keys.Key> }
+
+fn list(caller: SignedIn<Text>, team: Str) -> Keys {
+  viewer = access.viewer_for(database.state(), caller, team, :manage)
+  Keys { items: api_keys.list(database.members(), :team(viewer.team())) }
+}
+
+fn revoke(caller: SignedIn<Text>, request: Request, team: Str, id: Str) -> Response {
+  database.write(request, caller, (state, tx) => {
+    viewer = access.writer_for(state, tx, team, :manage)
+    api_keys.revoke(edit tx, :team(viewer.team()), id)
+    http.empty(204)
+  })
+}
