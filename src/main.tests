@@ -369,6 +369,19 @@ test "questions that race with a lower limit leave no old answer behind" with sc
   })
 }
 
+test "whatever fails, a lower limit that was acknowledged is obeyed" with scenarios {
+  with_server(() => {
+    trip = plan_trip([section("Bridge")])
+    expect trip.ask(100).int_at("payload_kg") == 58_000
+    reply = simulate(() => trip.owner.set_limits(trip.route, section("Bridge", 18_000)))
+
+    // Even if the change was cut off, the answer is from the limits that the route now shows.
+    shown = trip.owner.manager.get("/routes/{trip.route}").int_at("sections.0.bands.0.max_axle_kg")
+    expect trip.ask(100).int_at("payload_kg") == 4 * shown - 22_000
+    expect shown == 18_000 or (shown == 20_000 and reply.end is not :status(200))
+  })
+}
+
 test "a planner downloads a route's limits as CSV" with scenarios {
   with_server(() => {
     trip = plan_trip([section("Plain"), section("Bridge", 18_000)])

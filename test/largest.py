@@ -1,0 +1,93 @@
+#!/usr/bin/env python3
+"""Sends the largest route and figures through the built server, and kills and restarts it."""
+import contextlib
+import csv
+import io
+import json
+import os
+import subprocess
+import time
+import urllib.error
+import urllib.parse
+import urllib.request
+
+BILLION = 1_000_000_000
+
+
+def call(status, method, path, token=None, body=None):
+    headers = {"content-type": "application/json"}
+    if token:
+        headers["authorization"] = f"Bearer {token}"
+    data = None if body is None else json.dumps(body).encode()
+    request = urllib.request.Request(os.environ["URL"] + path, data, headers, method=method)
+    try:
+        reply = urllib.request.urlopen(request, timeout=60)
+    except urllib.error.HTTPError as refusal:
+        reply = refusal
+    text = reply.read().decode("utf-8-sig")
+    assert reply.status == status, (method, path, reply.status, text[:300])
+    return json.loads(text) if "json" in reply.headers.get("content-type", "") else text
+
+
+@contextlib.contextmanager
+def server():
+    admin = {"ADMIN_NAME": "admin", "ADMIN_PASSWORD": "admin password"}
+    process = subprocess.Popen([os.environ["PROGRAM"]], env=os.environ | admin)
+    try:
+        for _ in range(600):
+            with contextlib.suppress(OSError):
+                call(200, "GET", "/healthz")
+                break
+            time.sleep(0.1)
+        yield
+    finally:
+        process.kill()
+        process.wait()
+
+
+def longest_name(n):
+    return "\N{STEAM LOCOMOTIVE}" * 96 + f"{n:04}"
+
+
+def largest_section(n):
+    bands = [{"up_to_kmh": 1000 - i, "max_axle_kg": BILLION - 19 + i} for i in range(20)]
+    return {"name": longest_name(n), "bands": bands, "max_kg_per_metre": BILLION}
+
+
+with server():
+    admin = call(200, "POST", "/login", body={"name": "admin", "password": "admin password"})
+    login = {"name": "ola", "password": "ola password"}
+    ola = call(200, "POST", "/join", body=login)["token"]
+    team_id = call(201, "POST", "/teams", ola, {"name": longest_name(0)})["id"]
+    team = f"/teams/{team_id}"
+    call(200, "PUT", f"/track-owners/{team_id}", admin["token"])
+    key = call(201, "POST", f"{team}/keys", ola, {"label": "tool", "password": login["password"]})["key"]
+
+    wagon = {"name": longest_name(0), "tare_kg": BILLION, "axles": 1000, "length_mm": 1_000_000}
+    wagon_id = call(201, "POST", f"{team}/wagon-types", ola, wagon)["id"]
+
+    sections = [largest_section(n) for n in range(1000)]
+    route = {"name": longest_name(0), "sections": sections}
+    call(400, "POST", f"{team}/routes", ola, route | {"sections": sections + [largest_section(1000)]})
+    route_id = call(201, "POST", f"{team}/routes", ola, route)["id"]
+    call(200, "PUT", f"{team}/routes/{route_id}", ola, route | {"revision": 1})
+    assert call(200, "GET", f"/routes/{route_id}", key)["sections"] == sections
+
+    choice = f"route={route_id}&wagon_type={wagon_id}&speed_kmh=1000"
+    answer = call(200, "GET", f"{team}/payload?{choice}", key)
+    assert answer["payload_kg"] == (BILLION - 19) * 1000 - BILLION, answer
+    assert call(200, "GET", f"{team}/payload?{choice}", key) == answer
+
+    last = urllib.parse.quote(longest_name(999))
+    lowered = {"bands": sections[999]["bands"], "max_kg_per_metre": 1_000_001}
+    call(200, "PUT", f"{team}/routes/{route_id}/sections/{last}", ola, lowered)
+
+with server():
+    answer = call(200, "GET", f"{team}/payload?{choice}", key)
+    assert (answer["payload_kg"], answer["weakest_section"]) == (1000, longest_name(999)), answer
+
+    rows = list(csv.DictReader(io.StringIO(call(200, "GET", f"{team}/limits.csv?{choice}", key))))
+    assert [row["section"] for row in rows] == [section["name"] for section in sections]
+    assert (rows[999]["payload_kg"], rows[999]["is_weakest"]) == ("1000", "true"), rows[999]
+
+    call(204, "DELETE", f"{team}/routes/{route_id}", ola)
