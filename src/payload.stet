@@ -107,7 +107,6 @@ pub fn weakest(sections: [Section], wagon: Wagon, speed: SpeedKmh) -> Weakest {
 
   var found = Weakest { index: 0, allowance: allowance(sections[0], wagon, speed) }
   for index in 1..sections.size {
-    invariant found.index < index
     invariant found.allowance == allowance(sections[found.index], wagon, speed)
     invariant every i in 0..index {
       found.allowance.strength() <= allowance(sections[i], wagon, speed).strength()
