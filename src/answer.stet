@@ -15,6 +15,22 @@ pub data Verdict is Json {
   excess_kg: Int? = none,
 }
 
+// What each field of a verdict means, in terms of the section's own figures. It doesn't use `cause`
+// or `verdict`, so that a slip in those makes a proof fail.
+pub spec fn Verdict.is_true_of(self, section: Section, wagon: Wagon, speed: Int) -> Bool {
+  limit: Limit = if @limited_by is :axle_load { :axle_load } else { :metre_load }
+  match (@status, @limited_by, @payload_kg, @excess_kg) {
+    (:usable, :axle_load | :metre_load, some(kg), none) => kg >= 0
+      and payload.allows(section, wagon, speed, kg)
+      and payload.is_at_limit(section, wagon, speed, kg, limit)
+    (:unusable, :axle_load | :metre_load, none, some(excess_kg)) =>
+      excess_kg > 0 and payload.is_at_limit(section, wagon, speed, -excess_kg, limit)
+    (:unusable, :speed, none, none) =>
+      not payload.covers(section, speed) and not payload.tare_exceeds_limit(section, wagon, speed)
+    else => false
+  }
+}
+
 table cause(limit: Limit) -> Cause {
   :axle_load  => :axle_load
   :metre_load => :metre_load
@@ -44,6 +60,11 @@ pub fn over(sections: [Section], wagon: Wagon, speed: SpeedKmh) -> Answer {
   require not sections.is_empty()
   claim result.verdict.value == verdict(payload.weakest(sections, wagon, speed).allowance)
   claim result.weakest_section == sections[payload.weakest(sections, wagon, speed).index].name
+  claim result.verdict.value.is_true_of(
+    sections[payload.weakest(sections, wagon, speed).index],
+    wagon,
+    speed,
+  )
 
   weakest = payload.weakest(sections, wagon, speed)
   Answer {

@@ -3,7 +3,7 @@ import ./figures { Band, Section, SpeedKmh, Wagon }
 
 // What the claims mean by a section allowing a load. These are written from SPEC.md, and share
 // nothing with the code below, so that a slip there makes a proof fail.
-spec fn allows(section: Section, wagon: Wagon, speed: Int, load_kg: Int) -> Bool {
+pub spec fn allows(section: Section, wagon: Wagon, speed: Int, load_kg: Int) -> Bool {
   fits_axle_limit(section, wagon, speed, load_kg) and fits_metre_limit(section, wagon, load_kg)
 }
 
@@ -17,13 +17,37 @@ spec fn fits_metre_limit(section: Section, wagon: Wagon, load_kg: Int) -> Bool {
   (wagon.tare_kg + load_kg) * 1_000 <= section.max_kg_per_metre * wagon.length_mm
 }
 
-spec fn covers(section: Section, speed: Int) -> Bool {
+pub spec fn covers(section: Section, speed: Int) -> Bool {
   any band in section.bands { speed <= band.up_to_kmh }
 }
 
-spec fn tare_exceeds_limit(section: Section, wagon: Wagon, speed: Int) -> Bool {
+pub spec fn tare_exceeds_limit(section: Section, wagon: Wagon, speed: Int) -> Bool {
   not fits_metre_limit(section, wagon, 0)
     or (covers(section, speed) and not fits_axle_limit(section, wagon, speed, 0))
+}
+
+spec fn exceeds_axle_limit(section: Section, wagon: Wagon, speed: Int, load_kg: Int) -> Bool {
+  covers(section, speed) and not fits_axle_limit(section, wagon, speed, load_kg)
+}
+
+// Here a negative load stands for a wagon that's so much lighter than its tare.
+pub spec fn is_too_heavy(section: Section, wagon: Wagon, speed: Int, load_kg: Int) -> Bool {
+  exceeds_axle_limit(section, wagon, speed, load_kg)
+    or not fits_metre_limit(section, wagon, load_kg)
+}
+
+// This load isn't too heavy, and one kilogram more would break `limit`. If that would break both
+// limits, it's the axle limit that's named.
+pub spec fn is_at_limit(
+  section: Section,
+  wagon: Wagon,
+  speed: Int,
+  load_kg: Int,
+  limit: Limit,
+) -> Bool {
+  not is_too_heavy(section, wagon, speed, load_kg)
+    and is_too_heavy(section, wagon, speed, load_kg + 1)
+    and (limit is :axle_load) == exceeds_axle_limit(section, wagon, speed, load_kg + 1)
 }
 
 pub type Limit = axle_load | metre_load
@@ -50,6 +74,11 @@ pub fn allowance(section: Section, wagon: Wagon, speed: SpeedKmh) -> Allowance {
       kg >= 0 and allows(section, wagon, speed, kg) and not allows(section, wagon, speed, kg + 1)
     :overweight(excess_kg, _) => excess_kg > 0 and tare_exceeds_limit(section, wagon, speed)
     :too_fast => not covers(section, speed) and not tare_exceeds_limit(section, wagon, speed)
+  }
+
+  claim if result is :payload(kg, limit) { is_at_limit(section, wagon, speed, kg, limit) }
+  claim if result is :overweight(excess_kg, limit) {
+    is_at_limit(section, wagon, speed, -excess_kg, limit)
   }
 
   by_length = gross_by_length(section, wagon)
@@ -83,6 +112,7 @@ pub fn weakest(sections: [Section], wagon: Wagon, speed: SpeedKmh) -> Weakest {
   require not sections.is_empty()
   claim never panics
   claim result.index < sections.size
+  claim result.allowance == allowance(sections[result.index], wagon, speed)
 
   // The payload is never negative, and every section allows it.
   claim if result.allowance is :payload(kg, _) {
@@ -105,11 +135,29 @@ pub fn weakest(sections: [Section], wagon: Wagon, speed: SpeedKmh) -> Weakest {
       and tare_exceeds_limit(sections[result.index], wagon, speed)
   }
 
+  // Of the sections whose limits the tare exceeds, none is exceeded by more than the named one.
+  claim if result.allowance is :overweight(excess_kg, _) {
+    every section in sections { not is_too_heavy(section, wagon, speed, -excess_kg) }
+  }
+
+  // Each section before the named one is stronger.
+  claim every i in 0..result.index {
+    match result.allowance {
+      :payload(kg, _) => allows(sections[i], wagon, speed, kg + 1)
+      :overweight(excess_kg, _) => not is_too_heavy(sections[i], wagon, speed, 1 - excess_kg)
+      :too_fast => allows(sections[i], wagon, speed, 0)
+    }
+  }
+
   var found = Weakest { index: 0, allowance: allowance(sections[0], wagon, speed) }
   for index in 1..sections.size {
     invariant found.allowance == allowance(sections[found.index], wagon, speed)
     invariant every i in 0..index {
       found.allowance.strength() <= allowance(sections[i], wagon, speed).strength()
+    }
+
+    invariant every i in 0..found.index {
+      found.allowance.strength() < allowance(sections[i], wagon, speed).strength()
     }
 
     allowed = allowance(sections[index], wagon, speed)

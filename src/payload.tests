@@ -59,3 +59,8 @@ test "the largest figures don't overflow" {
   wagon = Wagon { tare_kg: 1, axles: 1_000, length_mm: 1_000_000 }
   expect allowance(section, wagon, 1_000) == :payload(999_999_999_999, :axle_load)
 }
+
+test "if both limits leave the same payload, the axle limit is named" {
+  ten_metres = Wagon { ..hopper, length_mm: 10_000 }
+  expect allowance(track(20_000, 8_000), ten_metres, 100) == :payload(58_000, :axle_load)
+}
