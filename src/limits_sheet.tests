@@ -36,9 +36,16 @@ test "the row that's marked weakest agrees with the answer" (
   wagon: Wagon,
   speed: SpeedKmh,
 ) {
-  rows = csv.decode<Row>(text_of(sections, wagon, speed), ',')
+  written = csv.decode<Row>(text_of(sections, wagon, speed), ',')
   verdict = answer.over(sections, wagon, speed).verdict.value
-  expect rows.size == sections.size
-  expect rows.filter(row => row.is_weakest).map(row => (row.status, row.payload_kg))
+  expect written.size == sections.size
+  expect written.filter(row => row.is_weakest).map(row => (row.status, row.payload_kg))
     == [(verdict.status, verdict.payload_kg)]
+}
+
+// The claims stop at `rows`, so this covers the way from there to the text.
+test "the text reads back as the rows" (sections: Sections, wagon: Wagon, speed: SpeedKmh) {
+  options = csv.RecordOptions { unescape_formulas: true }
+  expect csv.decode<Row>(text_of(sections, wagon, speed), ',', options)
+    == rows(sections, wagon, speed)
 }
