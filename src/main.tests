@@ -372,6 +372,29 @@ test "questions that race with a lower limit leave no old answer behind" with sc
   })
 }
 
+test "when a section and a wagon type change at once, each editor's next answer has their edit"
+    with scenarios {
+  with_server(() => {
+    trip = plan_trip([section("Bridge")])
+    wagon_path = "{trip.planners.path}/wagon-types/{trip.wagon_type}"
+    payloads = simulate(only: [], () => tasks.map_index(3, i => {
+      if i == 0 {
+        expect trip.owner.set_limits(trip.route, section("Bridge", 18_000)).status() == 200
+      }
+
+      if i == 1 {
+        expect trip.planners.manager.put(wagon_path, hopper(23_000)).status() == 200
+      }
+
+      trip.ask(100).int_at("payload_kg")
+    }))
+
+    expect payloads[0] is 49_000 | 50_000 and payloads[1] is 49_000 | 57_000
+    expect payloads[2] is 49_000 | 50_000 | 57_000 | 58_000
+    expect trip.ask(100).int_at("payload_kg") == 49_000
+  })
+}
+
 test "whatever fails, a lower limit that was acknowledged is obeyed" with scenarios {
   with_server(() => {
     trip = plan_trip([section("Bridge")])

@@ -3,13 +3,16 @@ import format
 import json { Json }
 import server/cached
 import server/http { Response, SignedIn }
+import server/members { Members }
+import server/private_rows
+import server/saved_state
 import server/sheets
 import server/verbs { Verbs }
 import ./access
 import ./answer { Answer }
 import ./figures { SpeedKmh, Wagon }
 import ./limits_sheet
-import ./state { database, Route }
+import ./state { database, Route, State }
 
 pub fn add_routes(edit router: http.Router<Text>) {
   router.with(access.open_to_keys, group => {
@@ -19,13 +22,40 @@ pub fn add_routes(edit router: http.Router<Text>) {
 }
 
 // What a planner picks: a route and a wagon type, by their ids, and a running speed.
-data Choice is http.Query { route: Text, wagon_type: Text, speed_kmh: SpeedKmh }
+pub data Choice is http.Query { route: Text, wagon_type: Text, speed_kmh: SpeedKmh }
 
-// Returns the route and the wagon as they both were at one moment.
-fn Choice.look_up(self, caller: SignedIn<Text>, team: Str) -> (Route, Wagon) {
-  state = database.state()
-  viewer = access.planner_for(state, database.members(), caller, team)
-  (access.published_route(state, @route), viewer.wagon_type(state, @wagon_type).wagon)
+// The stored figures that a reply is made from.
+pub data Chosen { route: Route, wagon: Wagon }
+
+// These are the route and the team's wagon type that `state` has under the choice's ids.
+spec fn Chosen.is_stored(self, state: State, team: Str, choice: Choice) -> Bool {
+  state.routes.row(choice.route) == @route
+    and state.wagon_types.row((team, choice.wagon_type)) is some(stored)
+    and stored.read(private_rows.read_as(team))?.wagon == @wagon
+}
+
+pub fn Choice.look_up(
+  self,
+  state: State,
+  accounts: Members,
+  caller: SignedIn<Text>,
+  team: Str,
+) -> Chosen {
+  claim if succeeds { result.is_stored(state, team, self) }
+
+  // Someone in the team is never refused its own wagon type over an approved owner's route.
+  claim if state.seats.row((team, caller.id)) is not none
+      and state.wagon_types.row((team, @wagon_type))?.owner == team
+      and state.routes.row(@route) is some(route)
+      and state.track_owners.row(route.owner) is not none {
+    succeeds
+  }
+
+  viewer = access.planner_for(state, accounts, caller, team)
+  Chosen {
+    route: access.published_route(state, @route),
+    wagon: viewer.wagon_type(state, @wagon_type).wagon,
+  }
 }
 
 // An answer is reused for the same question. This has all that the answer depends on, so after a
@@ -33,26 +63,91 @@ fn Choice.look_up(self, caller: SignedIn<Text>, team: Str) -> (Route, Wagon) {
 // that `computed_at` doesn't show what other teams have asked.
 data Question is Json { team: Text, route: Text, revision: Int, wagon: Wagon, speed_kmh: SpeedKmh }
 
-data DatedAnswer is Json { answer: format.Flat<Answer>, route_revision: Int, computed_at: Moment }
-
-fn show_payload(caller: SignedIn<Text>, team: Str, choice: Choice) -> DatedAnswer {
-  (route, wagon) = choice.look_up(caller, team)
-  question = Question {
+fn Question.new(team: Str, choice: Choice, chosen: Chosen) -> Question {
+  Question {
     team,
     route: choice.route,
-    revision: route.revision,
-    wagon,
+    revision: chosen.route.revision,
+    wagon: chosen.wagon,
     speed_kmh: choice.speed_kmh,
   }
+}
 
-  cached.any_answer("payloads", forever, question, () => DatedAnswer {
-    answer: format.Flat(answer.over(route.sections, question.wagon, question.speed_kmh)),
-    route_revision: question.revision,
-    computed_at: Clock.now(),
+// The cache finds an answer by its question's JSON. So this shows that an answer is only reused for
+// the same team, sections, wagon and speed.
+pub proof fn reuse_is_exact(
+  first_team: Text,
+  first_choice: Choice,
+  first: Chosen,
+  team: Text,
+  choice: Choice,
+  chosen: Chosen,
+) {
+  // `State.rules` keeps this true of a route, for as long as it's stored.
+  require first_choice.route != choice.route
+    or chosen.route.follows(first.route)
+    or first.route.follows(chosen.route)
+
+  spec (a, b) = (Question(first_team, first_choice, first), Question(team, choice, chosen))
+  claim if json.encode(a) == json.encode(b) {
+    json.try_decode<Question>(json.encode(a)) == a
+      and first_team == team
+      and first.route == chosen.route
+      and first.wagon == chosen.wagon
+      and first_choice.speed_kmh == choice.speed_kmh
+  }
+}
+
+data DatedAnswer is Json { answer: format.Flat<Answer>, route_revision: Int, computed_at: Moment }
+
+// The last look-up was of this choice, for this caller and team, in a state that this request read.
+spec fn has_looked_up(caller: SignedIn<Text>, team: Str, choice: Choice) -> Bool {
+  last Choice.look_up(asked, searched, _, asker, asked_team) returned _
+    and asked == choice
+    and identical(asker, caller)
+    and asked_team == team
+    and last saved_state.Database<State>.state(_) returned saved
+    and identical(saved.value, searched)
+}
+
+fn show_payload(caller: SignedIn<Text>, team: Str, choice: Choice) -> DatedAnswer {
+  // The cache is asked the question that the caller asked, and the reply is what it returns.
+  claim before cached.any_answer<Question, DatedAnswer>(_, _, question, _) {
+    has_looked_up(caller, team, choice)
+      and last Choice.look_up returned found
+      and question == Question(team, choice, found)
+  }
+
+  claim if succeeds {
+    last cached.any_answer<Question, DatedAnswer>(_, _, _, _) returned reply and result == reply
+  }
+
+  chosen = choice.look_up(database.state(), database.members(), caller, team)
+  cached.any_answer("payloads", forever, Question(team, choice, chosen), () => {
+    // What the cache keeps for that question is its answer.
+    claim succeeds
+      and result.answer.value == answer.over(chosen.route.sections, chosen.wagon, choice.speed_kmh)
+      and result.route_revision == chosen.route.revision
+
+    DatedAnswer {
+      answer: format.Flat(answer.over(chosen.route.sections, chosen.wagon, choice.speed_kmh)),
+      route_revision: chosen.route.revision,
+      computed_at: Clock.now(),
+    }
   })
 }
 
 fn download_limits(caller: SignedIn<Text>, team: Str, choice: Choice) -> Response {
-  (route, wagon) = choice.look_up(caller, team)
-  sheets.download("limits.csv", limits_sheet.write(route.sections, wagon, choice.speed_kmh))
+  // The sheet is for the route, the wagon type and the speed that the caller asked about.
+  claim before limits_sheet.write(sections, wagon, speed) {
+    has_looked_up(caller, team, choice)
+      and last Choice.look_up returned found
+      and sections == found.route.sections[..]
+      and wagon == found.wagon
+      and speed == choice.speed_kmh
+  }
+
+  chosen = choice.look_up(database.state(), database.members(), caller, team)
+  sheet = limits_sheet.write(chosen.route.sections, chosen.wagon, choice.speed_kmh)
+  sheets.download("limits.csv", sheet)
 }

@@ -38,6 +38,11 @@ pub fn Route.revised(self, name: Name, take sections: Sections) -> Route {
   Route { owner: @owner, name, revision: @revision + 1, sections: Frozen.of(sections) }
 }
 
+// A route has either stayed as it was, or got a higher revision. Reusing answers depends on that.
+pub fn Route.follows(self, earlier: Route) -> Bool {
+  @revision > earlier.revision or self == earlier
+}
+
 pub data RouteIndexes { owner: store.Index<Text> }
 
 RouteIndexes is store.Indexes<Text, Route> {
@@ -145,7 +150,7 @@ pub State is saved_state.Stored {
 
     is_revised = routes.all_changes(before.routes, (_, old_route, new_route) => {
       match (old_route, new_route) {
-        (some(was), some(now)) => now.revision > was.revision or now == was
+        (some(was), some(now)) => now.follows(was)
         else => true
       }
     })
