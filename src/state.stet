@@ -93,10 +93,10 @@ pub State is saved_state.Stored {
       message: "You have founded too many teams.",
     )
 
-    tx.guard_rule(
-      "a team is never removed",
-      teams.all_changes(before.teams, (id, _, _) => teams.has(id)),
-    )
+    // Whoever founds a team takes its first seat, so a team's id must never be free again.
+    teams_stay = teams.all_changes(before.teams, (id, _, _) => teams.has(id))
+    kept_teams_stay = tx.keeps_rule("a team is never removed", teams_stay)
+    proved require kept_teams_stay
 
     by_manager = seats.all_changes(before.seats, ((team, member), _, role) => {
       is_founding = not before.teams.has(team) and teams.has(team)
@@ -104,7 +104,9 @@ pub State is saved_state.Stored {
         or (member == tx.user_id and (is_founding or role is none))
     })
 
-    tx.guard_rule("only a manager changes who is in a team, though anyone may leave", by_manager)
+    kept_by_manager =
+      tx.keeps_rule("only a manager changes who is in a team, though anyone may leave", by_manager)
+    proved require kept_by_manager
 
     tx.guard_rule(
       "a team has a manager",
@@ -138,7 +140,8 @@ pub State is saved_state.Stored {
     )
 
     by_admin = track_owners.all_changes(before.track_owners, (_, _, _) => tx.role >= admin_role)
-    tx.guard_rule("only the admin says who is a track owner", by_admin)
+    kept_by_admin = tx.keeps_rule("only the admin says who is a track owner", by_admin)
+    proved require kept_by_admin
 
     by_track_owner = routes.all_changes(before.routes, (_, old_route, new_route) => {
       (old_route is not some(was) or before.acts_for_track_owner(tx.user_id, was.owner))

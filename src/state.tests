@@ -90,6 +90,7 @@ fn approve(edit state: State, team: Str) { state.track_owners.put(team, Approval
 test "only the admin says who is a track owner" {
   expect is_allowed(two_teams(), "admin", state => approve(edit state, "red"), role: admin_role)
   expect not is_allowed(two_teams(), "ann", state => approve(edit state, "red"))
+  expect not is_allowed(with_route(), "ann", state => state.track_owners.remove("blue"))
 }
 
 fn put_route(edit state: State, id: Str, owner: Str, revision: Int = 1) {
