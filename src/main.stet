@@ -28,15 +28,36 @@ claim never uses private_rows.read_as except [
   access.writer_for,
 ]
 
+// A key changes nothing. That takes this claim and the two in the functions that it lists.
+claim never uses http.Router.with except [add_routes_without_keys, add_key_routes]
+
 fn add_routes(edit router: http.Router<Text>) {
+  add_routes_without_keys(edit router)
+  add_key_routes(edit router)
+}
+
+fn add_routes_without_keys(edit router: http.Router<Text>) {
+  // A route only lets a key in if its options list that kind of caller.
+  claim before http.Router.with(_, options, _) { options.caller_kinds.is_empty() }
+
   accounts.add_routes(edit router)
-  planning.add_routes(edit router)
   routes.add_routes(edit router)
   team_keys.add_routes(edit router)
   teams.add_routes(edit router)
   track_owners.add_routes(edit router)
   wagon_types.add_routes(edit router)
   router.health("/healthz", () => true)
+}
+
+// Both people and keys may call these.
+fn add_key_routes(edit router: http.Router<Text>) {
+  claim before http.Router.adds(_, route, _) { not route.writes }
+
+  router.with(access.open_to_keys, group => {
+    planning.add_key_routes(edit group)
+    routes.add_key_routes(edit group)
+    wagon_types.add_key_routes(edit group)
+  })
 }
 
 fn sign_in(request: http.SignInRequest) -> auth.SignIn<Text> {

@@ -14,11 +14,9 @@ import ./figures { SpeedKmh, Wagon }
 import ./limits_sheet
 import ./state { database, Route, State }
 
-pub fn add_routes(edit router: http.Router<Text>) {
-  router.with(access.open_to_keys, group => {
-    group.read("GET /teams/:team/payload", show_payload)
-    group.read("GET /teams/:team/limits.csv", download_limits)
-  })
+pub fn add_key_routes(edit router: http.Router<Text>) {
+  router.read("GET /teams/:team/payload", show_payload)
+  router.read("GET /teams/:team/limits.csv", download_limits)
 }
 
 // What a planner picks: a route and a wagon type, by their ids, and a running speed.

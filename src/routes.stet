@@ -10,12 +10,12 @@ import ./paging { Page, Wanted }
 import ./state { database, Route, State }
 import ./track_owners { TrackOwner }
 
-pub fn add_routes(edit router: http.Router<Text>) {
-  router.with(access.open_to_keys, group => {
-    group.read("GET /routes", list)
-    group.read("GET /routes/:id", show)
-  })
+pub fn add_key_routes(edit router: http.Router<Text>) {
+  router.read("GET /routes", list)
+  router.read("GET /routes/:id", show)
+}
 
+pub fn add_routes(edit router: http.Router<Text>) {
   router.write("PUT /teams/:team/routes/:id/sections/:name*", set_limits)
   router.write("DELETE /teams/:team/routes/:id", delete)
 

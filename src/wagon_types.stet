@@ -8,12 +8,12 @@ import ./figures { Axles, LengthMm, Name, TareKg, Wagon }
 import ./paging { Page, Wanted }
 import ./state { database, WagonType }
 
-pub fn add_routes(edit router: http.Router<Text>) {
-  router.with(access.open_to_keys, group => {
-    group.read("GET /teams/:team/wagon-types", list)
-    group.read("GET /teams/:team/wagon-types/:id", show)
-  })
+pub fn add_key_routes(edit router: http.Router<Text>) {
+  router.read("GET /teams/:team/wagon-types", list)
+  router.read("GET /teams/:team/wagon-types/:id", show)
+}
 
+pub fn add_routes(edit router: http.Router<Text>) {
   router.write("POST /teams/:team/wagon-types", create)
   router.write("PUT /teams/:team/wagon-types/:id", replace_one)
   router.write("DELETE /teams/:team/wagon-types/:id", delete)
