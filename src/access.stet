@@ -45,6 +45,9 @@ pub fn viewer_for(state: State, caller: SignedIn<Text>, team: Str, action: Actio
     state.seats.row((result.reader.owner, caller.id)) is not none
   }
 
+  claim if succeeds { result.reader.owner == team }
+  claim if succeeds and action is :manage { state.seats.row((team, caller.id)) == :manager }
+
   role = error.found(state.seats.get((team, caller.id)))
   permit(role, action)
   Viewer { reader: private_rows.read_as(team) }
@@ -72,6 +75,9 @@ pub fn writer_for(state: State, tx: Tx, team: Str, action: Action) -> Viewer {
   claim if succeeds {
     state.seats.row((result.reader.owner, tx.user_id)) is not none
   }
+
+  claim if succeeds { result.reader.owner == team }
+  claim if succeeds and action is :manage { state.seats.row((team, tx.user_id)) == :manager }
 
   role = error.found(state.seats.get((team, tx.user_id)))
   permit(role, action)

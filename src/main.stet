@@ -4,6 +4,7 @@
 import cores
 import settings
 import system
+import server/api_keys
 import server/auth
 import server/config
 import server/http
@@ -27,6 +28,14 @@ claim never uses private_rows.read_as except [
   access.planner_for,
   access.writer_for,
 ]
+
+// Only a team's managers make, list or revoke its keys. That takes these claims and those in
+// src/team_keys.stet.
+claim never uses api_keys.create except [team_keys.create]
+claim never uses api_keys.add except [api_keys.create]
+claim never uses api_keys.list except [team_keys.list]
+claim never uses api_keys.revoke except [team_keys.revoke, api_keys.create]
+claim never uses api_keys.revoke_team_keys
 
 // A key changes nothing. That takes this claim and the two in the functions that it lists.
 claim never uses http.Router.with except [add_routes_without_keys, add_key_routes]

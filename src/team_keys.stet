@@ -17,6 +17,8 @@ pub fn add_routes(edit router: http.Router<Text>) {
 // This needs the manager's password, so that a stolen session can't make a key. The library adds
 // the key's text to the response, and never shows it again.
 fn create(caller: SignedIn<Text>, request: Request, team: Str) -> Response {
+  claim before api_keys.create(rights: granted) { granted == :team(team) }
+
   (password, label) = (account.password_if_sent(request), account.text_in(request, "label"))
   api_keys.create(
     request,
@@ -26,6 +28,9 @@ fn create(caller: SignedIn<Text>, request: Request, team: Str) -> Response {
     database,
     password_grace: 0s,
     (state, tx, key) => {
+      // The key is only saved if this succeeds.
+      claim if succeeds { state.seats.row((team, tx.user_id)) == :manager }
+
       _ = access.writer_for(state, tx, team, :manage)
       http.json_of(201, key)
     },
@@ -36,12 +41,20 @@ fn create(caller: SignedIn<Text>, request: Request, team: Str) -> Response {
 data Keys is Json { items: List<api_keys.Key> }
 
 fn list(caller: SignedIn<Text>, team: Str) -> Keys {
+  claim before api_keys.list(_, owner) {
+    owner == :team(team) and access.viewer_for(team: team, action: :manage) returned _
+  }
+
   viewer = access.viewer_for(database.state(), caller, team, :manage)
   Keys { items: api_keys.list(database.members(), :team(viewer.team())) }
 }
 
 fn revoke(caller: SignedIn<Text>, request: Request, team: Str, id: Str) -> Response {
   database.write(request, caller, (state, tx) => {
+    claim before api_keys.revoke(_, owner, _, _) {
+      owner == :team(team) and (old state).seats.row((team, (old tx).user_id)) == :manager
+    }
+
     viewer = access.writer_for(state, tx, team, :manage)
     api_keys.revoke(edit tx, :team(viewer.team()), id)
     http.empty(204)
