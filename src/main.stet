@@ -14,6 +14,7 @@ import server/saved_state
 import ./access
 import ./accounts
 import ./planning
+import ./privacy
 import ./routes
 import ./state { admin_role, database }
 import ./team_keys

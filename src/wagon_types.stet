@@ -1,12 +1,14 @@
 // The routes for a team's wagon types.
 import json { Json }
 import server/http { Created, Reply, Request, Response, SignedIn }
+import server/members { Members }
 import server/private_rows { Private }
+import server/saved_state { Tx }
 import server/verbs { Verbs }
 import ./access
 import ./figures { Axles, LengthMm, Name, TareKg, Wagon }
 import ./paging { Page, Wanted }
-import ./state { database, WagonType }
+import ./state { database, State, WagonType }
 
 pub fn add_key_routes(edit router: http.Router<Text>) {
   router.read("GET /teams/:team/wagon-types", list)
@@ -19,7 +21,7 @@ pub fn add_routes(edit router: http.Router<Text>) {
   router.write("DELETE /teams/:team/wagon-types/:id", delete)
 }
 
-data WagonTypeBody is Json { name: Name, tare_kg: TareKg, axles: Axles, length_mm: LengthMm }
+pub data WagonTypeBody is Json { name: Name, tare_kg: TareKg, axles: Axles, length_mm: LengthMm }
 
 fn WagonTypeBody.row(self) -> WagonType {
   WagonType {
@@ -28,12 +30,21 @@ fn WagonTypeBody.row(self) -> WagonType {
   }
 }
 
-data WagonTypeResponse is Json { id: Text, name: Text, tare_kg: Int, axles: Int, length_mm: Int }
+pub data WagonTypeResponse is Json {
+  id: Text,
+  name: Text,
+  tare_kg: Int,
+  axles: Int,
+  length_mm: Int,
+}
 
 fn response_for(id: Str, row: WagonType) -> WagonTypeResponse {
   Wagon { tare_kg, axles, length_mm } = row.wagon
   WagonTypeResponse { id, name: row.name, tare_kg, axles, length_mm }
 }
+
+// Each handler only passes its inputs to the function below it. src/privacy.stet's proofs are about
+// those functions, so put any new logic there.
 
 fn list(
   caller: SignedIn<Text>,
@@ -42,28 +53,64 @@ fn list(
   wanted: Wanted,
 ) -> Page<WagonTypeResponse> {
   accounts = database.members()
-  database.read(request, state => {
-    viewer = access.planner_for(state, accounts, caller, team)
-    rows = state.wagon_types.all().under(viewer.team())
-    paging.reply(rows.page(wanted.from, wanted.limit, ((_, id), stored) => {
-      response_for(id, try viewer.read_wagon_type(stored))
-    }))
-  })
+  database.read(request, state => page(state, accounts, caller, team, wanted))
+}
+
+pub fn page(
+  state: State,
+  accounts: Members,
+  caller: SignedIn<Text>,
+  team: Str,
+  wanted: Wanted,
+) -> Page<WagonTypeResponse> {
+  // Each item is one of that team's own wagon types.
+  claim if succeeds {
+    every item in result.items {
+      state.wagon_types.row((team, item.id)) is some(stored)
+        and stored.read(private_rows.read_as(team)) is some(row)
+        and item == response_for(item.id, row)
+    }
+  }
+
+  viewer = access.planner_for(state, accounts, caller, team)
+  rows = state.wagon_types.all().under(viewer.team())
+  paging.reply(rows.page(wanted.from, wanted.limit, ((_, id), stored) => {
+    response_for(id, try viewer.read_wagon_type(stored))
+  }))
 }
 
 fn show(caller: SignedIn<Text>, team: Str, id: Str) -> WagonTypeResponse {
-  state = database.state()
-  viewer = access.planner_for(state, database.members(), caller, team)
+  find(database.state(), database.members(), caller, team, id)
+}
+
+pub fn find(
+  state: State,
+  accounts: Members,
+  caller: SignedIn<Text>,
+  team: Str,
+  id: Str,
+) -> WagonTypeResponse {
+  viewer = access.planner_for(state, accounts, caller, team)
   response_for(id, viewer.wagon_type(state, id))
 }
 
 fn create(caller: SignedIn<Text>, request: Request, team: Str, body: WagonTypeBody) -> Response {
   database.write(request, caller, (state, tx) => {
-    viewer = access.writer_for(state, tx, team, :record)
     id = tx.new_id()
-    state.wagon_types.insert(viewer.key(id), Private(viewer.team(), body.row()))
-    Created(response_for(id, body.row())).respond()
+    Created(add(edit state, tx, team, id, body)).respond()
   })
+}
+
+pub fn add(
+  edit state: State,
+  tx: Tx,
+  team: Str,
+  id: Str,
+  body: WagonTypeBody,
+) -> WagonTypeResponse {
+  viewer = access.writer_for(state, tx, team, :record)
+  state.wagon_types.insert(viewer.key(id), Private(viewer.team(), body.row()))
+  response_for(id, body.row())
 }
 
 fn replace_one(
@@ -74,18 +121,32 @@ fn replace_one(
   body: WagonTypeBody,
 ) -> Response {
   database.write(request, caller, (state, tx) => {
-    viewer = access.writer_for(state, tx, team, :record)
-    _ = viewer.wagon_type(state, id)  // This fails unless the team has such a wagon type.
-    state.wagon_types.put(viewer.key(id), Private(viewer.team(), body.row()))
-    http.json_of(200, response_for(id, body.row()))
+    http.json_of(200, overwrite(edit state, tx, team, id, body))
   })
+}
+
+pub fn overwrite(
+  edit state: State,
+  tx: Tx,
+  team: Str,
+  id: Str,
+  body: WagonTypeBody,
+) -> WagonTypeResponse {
+  viewer = access.writer_for(state, tx, team, :record)
+  _ = viewer.wagon_type(state, id)  // This fails unless the team has such a wagon type.
+  state.wagon_types.put(viewer.key(id), Private(viewer.team(), body.row()))
+  response_for(id, body.row())
 }
 
 fn delete(caller: SignedIn<Text>, request: Request, team: Str, id: Str) -> Response {
   database.write(request, caller, (state, tx) => {
-    viewer = access.writer_for(state, tx, team, :record)
-    _ = viewer.wagon_type(state, id)
-    state.wagon_types.remove(viewer.key(id))
+    remove(edit state, tx, team, id)
     http.empty(204)
   })
+}
+
+pub fn remove(edit state: State, tx: Tx, team: Str, id: Str) {
+  viewer = access.writer_for(state, tx, team, :record)
+  _ = viewer.wagon_type(state, id)
+  state.wagon_types.remove(viewer.key(id))
 }
