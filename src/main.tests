@@ -6,6 +6,7 @@ import tasks
 import server/access_test { Customer }
 import server/request_search
 import server/scenarios { TestClient, anonymous, as_user, kill, start, wait }
+import server/two_worlds
 import ./figures { Band, LimitKg, Section, Wagon }
 import ./plain_answer { PlainAnswer }
 
@@ -696,6 +697,40 @@ test "only a manager makes a key, with their password, and it outlasts them" wit
     expect team.manager.delete(seat).status() == 204
     expect tool.get("{team.path}/wagon-types").status() == 200
     expect team.manager.get("{team.path}/keys").text_at("items.0.label") == "planner"
+  })
+}
+
+// This calls every route with every id in its scene. With a rail route and a question in the scene
+// too, that's more than `two_worlds` can hold, so questions are left to src/privacy.stet's proof.
+test "another team and its key can't tell that a wagon type was added or changed" with scenarios {
+  set_time_limit(5m)
+  two_worlds.run(with_server, worlds => {
+    (rival, team) = (found_team("cy"), found_team("ann"))  // The team's rows sort last.
+    (ann, path) = (team.manager, "{team.path}/wagon-types")
+    _ = rival.add_wagon_type(hopper())
+    id = team.add_wagon_type(hopper())
+    outsiders = [rival.manager, rival.add_key(rival.manager).0]
+    _ = worlds.secretly(owner: ann, outsiders, () => {
+      expect ann.put("{path}/{id}", hopper(23_000)).status() == 200
+      ann.post(path, hopper(23_000))
+    })
+
+    // A page's `next` mustn't show that another team's rows come after it.
+    for crew in [team, rival] { _ = rival.manager.get("{crew.path}/wagon-types?limit=1") }
+  })
+}
+
+test "someone who has left a team can't see a wagon type again by repeating a write"
+    with scenarios {
+  with_server(() => {
+    team = found_team("ann")
+    (bo, seat) = team.add("bo", "member")
+    repeater = bo.with_header("idempotency-key", "k")
+    expect repeater.post("{team.path}/wagon-types", hopper()).status() == 201
+    expect team.manager.delete(seat).status() == 204
+
+    repeat = repeater.post("{team.path}/wagon-types", hopper())
+    expect repeat.status() == 409 and not repeat.contains("Hopper")
   })
 }
 

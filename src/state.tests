@@ -85,6 +85,13 @@ test "a team has at most 1,000 wagon types" {
   })
 }
 
+// Otherwise a refusal would tell one team how many another has.
+test "a team's wagon types don't count against another team's quota" {
+  var before = two_teams()
+  for i in 0..1_000 { add_wagon_type(edit before, "red", "{i}", owner: "red") }
+  expect is_allowed(before, "cy", state => add_wagon_type(edit state, "blue", "1", owner: "blue"))
+}
+
 fn approve(edit state: State, team: Str) { state.track_owners.put(team, Approval { by: "admin" }) }
 
 test "only the admin says who is a track owner" {
