@@ -12,8 +12,9 @@
 3. Lowering the speed never lowers the payload, or makes a usable route unusable.
 4. If the tare alone exceeds a section's limit, the answer is `unusable` and names such a section. A payload is never negative.
 5. Once a section or a wagon type has changed, nobody gets an answer from its old figures.
-6. Only its track owner changes a route's limits.
+6. Only its track owner changes a route's limits, and only the admin says who is a track owner.
 7. Only a team's people and keys see its wagon types, and a key changes nothing.
+8. Only a team's managers change its keys or who is in it, though anyone may leave.
 
 ## Other rules
 - A manager adds any account to a team by its name, with no invitation. Anyone may leave, except a team's last manager.

@@ -24,7 +24,7 @@ wagon=$(api /teams/$team/wagon-types -d '{"name":"Hopper","tare_kg":22000,"axles
 api "/teams/$team/payload?route=$route&wagon_type=$wagon&speed_kmh=100"
 # {"status":"usable","payload_kg":58000,"limited_by":"axle_load","weakest_section":"Bridge","route_revision":1,"computed_at":"…"}
 ```
-`limited_by` is `axle_load`, `metre_load` or `speed`. An `unusable` answer has no `payload_kg`, and has `excess_kg` if the tare is too heavy. A reused answer keeps its `computed_at`. Payloads are rounded down, and of equally weak sections the first is named.
+`limited_by` is `axle_load`, `metre_load` or `speed`, and is `axle_load` if the two limits tie. An `unusable` answer has no `payload_kg`. If the tare is too heavy, it has `excess_kg` and names the section that's exceeded most, even if another has no band for the speed. A reused answer keeps its `computed_at`. Payloads are rounded down, and of equally weak sections the first is named.
 
 ## The API
 Send a session's token or a team's key as a bearer token. A key works only where it's listed.
@@ -50,14 +50,48 @@ Send a session's token or a team's key as a bearer token. A key works only where
 A list, except of keys, takes `limit`, and `from`, which is the last page's `next`. A route has up to 1,000 sections with different names, and a section up to 20 bands. A band includes its top speed, and can't be stricter than a faster one. A team has up to 1,000 people, routes and wagon types, and 100 keys. An account founds up to 20 teams.
 
 ## How sure it is
-**Proved,** for any sections, wagon and speed that an answer is worked out from:
+The proofs trust Stet's libraries, including the store, the cache, the router and the sign-in that says who is calling.
+
+### The answer
+**Proved,** for any sections, wagon and speed (src/payload.stet, src/answer.stet):
 - The payload is never negative, and every section allows it at that speed.
-- The named section wouldn't allow one kilogram more.
+- The named section wouldn't allow one kilogram more, and `limited_by` is the limit that this would break.
 - Lowering the speed never lowers the payload, or makes a usable route unusable.
-- If the tare alone exceeds a section's limit, the answer is `unusable` and names such a section. It's only ever `unusable` if the named section refuses the empty wagon at that speed.
+- If the tare alone exceeds a section's limit, the answer is `unusable` and names such a section. `excess_kg` is exactly how much lighter the wagon would have to be to break no section's limit, and `limited_by` is the limit that sets that.
+- Otherwise it's only `unusable` if the named section has no band for the speed, and is then limited by `speed`.
+- Of equally weak sections, the first is named.
 
-**Proved** of every change to the stored data, trusting the library that stores it: only an approved track owner's people change its routes, a route that's edited gets a higher revision, and only a team's people change its wagon types. It's also proved that a wagon type is only read from the store for one of its team's people or keys.
+### Replies and their reuse
+**Proved** (src/planning.stet, src/state.stet):
+- A question is looked up in the stored data as that request read it. What's found is the route and the team's wagon type that were asked for, and the look-up never refuses one of the team's people whose choice exists and is published.
+- The reply is what the cache returns for that question, and what's put in the cache is the answer above.
+- Two questions only share a cache entry if they have the same team, sections, wagon figures and speed. That rests on a route getting a higher revision whenever it changes, which is proved, and on a deleted route's id never coming back, which is only tested.
 
-**Checked at run time:** the ranges of the figures, that bands loosen, that section names differ, the quotas, who may change a team's people or approve a track owner, and that a team keeps a manager.
+**Only tested:** that an edit saves the figures that were sent, that the cache does reuse an answer and gives it back unchanged, and the reply's JSON. The whole server is compared with a plain model over drawn sequences of edits and restarts, and edits are also tried in races and crashes.
 
-**Only tested:** that an answer is worked out from the route and wagon type that were asked for; that it's reused, and never after either has changed, even in a race or a crash; `limited_by` and `excess_kg`; the CSV; who may manage keys, and that a key changes nothing.
+### The CSV
+**Proved** of its rows (src/limits_sheet.stet): they're made from the route, wagon type and speed that were asked for. Each section has one, in order, with that section's own figures and verdict. Just one is marked weakest, and it has the answer's section, status, payload and `limited_by`. No row allows less than the answer's payload.
+
+**Only tested:** writing those rows as text, and sending it.
+
+### Who may change what
+**Proved** of every change to the stored data (src/state.stet):
+- Only an approved track owner's people change its routes, and only a team's people change its wagon types.
+- Only a caller with the admin's role approves a track owner, or withdraws that.
+- Only a manager changes who is in a team, except that its founder takes the first seat and anyone may leave. A team is never removed.
+
+**Proved** of keys (src/main.stet, src/team_keys.stet): no route that lets a key in can write, and only a team's managers make, list or revoke its keys.
+
+**Checked at run time:** the ranges of the figures, that bands loosen, that section names differ, the quotas, and that a team keeps a manager.
+
+**Only tested:** that allowed changes are accepted; that the admin's role goes to the account in `ADMIN_NAME` and not to those who sign up; that making a key needs the password; and that a key stops working once it's revoked.
+
+### Other teams' wagon types
+**Proved** (src/access.stet, src/privacy.stet):
+- A wagon type is only read from the store for one of its team's people or keys.
+- For anyone else, adding, changing or deleting it makes no difference to the reply or the refusal when they show, add, replace or delete a wagon type, nor to the figures or the refusal that their payload or CSV is made from.
+- Nor does it change their refusal when they list the wagon types of a team that they're outside. Each item in a team's list is that team's own.
+
+Those proofs are of the functions that the handlers call, and trust the handlers to pass the real caller. They say nothing of timing, or of the cache's room: all teams share that, so a new `computed_at` can show that the server has been busy.
+
+**Only tested:** that the paging of a team's own list, its quota, a repeated write and the other routes give nothing away. The test that compares a server with and without the secret has no rail route in it, and doesn't reach the two requests that record or replace one.
