@@ -219,6 +219,22 @@ test "a route can't be replaced by someone who hasn't seen its latest limits" wi
   })
 }
 
+test "a section can't be given a name that wouldn't fit in its path" with scenarios {
+  with_server(() => {
+    owner = found_track_owner("ola")
+    id = owner.add_route([section("Plain")])
+    for name in ["Bridge\t", "Up\nline", "..", "Yard/./Quay"] {
+      expect owner.set_limits(id, section(name)).status() == 400
+      for reply in [
+        owner.manager.post("{owner.path}/routes", coast([section(name)])),
+        owner.replace_route(id, revision: 1, [section(name)]),
+      ] {
+        expect reply.status() == 400 and reply.text_at("field").starts_with("sections")
+      }
+    }
+  })
+}
+
 test "changes that are made at once to different sections are all kept" with scenarios {
   with_server(() => {
     owner = found_track_owner("ola")
