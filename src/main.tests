@@ -7,7 +7,7 @@ import server/access_test { Customer }
 import server/request_search
 import server/scenarios { TestClient, anonymous, as_user, kill, start, wait }
 import server/two_worlds
-import ./figures { Band, LimitKg, Section, Wagon }
+import ./figures { Band, LimitKg, Name, Section, Wagon }
 import ./plain_answer { PlainAnswer }
 
 fn with_server(scenario: fn()) {
@@ -231,6 +231,49 @@ test "a section can't be given a name that wouldn't fit in its path" with scenar
       ] {
         expect reply.status() == 400 and reply.text_at("field").starts_with("sections")
       }
+    }
+  })
+}
+
+// A name is accepted if and only if a request can reach a section that has it.
+fn Crew.check_section_name(self, route: Str, name: Name) {
+  lowered = section(name, 18_000)
+  is_reachable = @set_limits(route, lowered).status() != 400
+  revision = @manager.get("/routes/{route}").int_at("revision")
+  expect @manager.post("{@path}/routes", coast([section(name)])).status()
+    == if is_reachable { 201 } else { 400 }
+  expect @replace_route(route, revision, [section(name)]).status()
+    == if is_reachable { 200 } else { 400 }
+
+  if is_reachable {
+    expect @set_limits(route, lowered).status() == 200
+    expect @manager.get("/routes/{route}").json_at("sections") == json.encode([lowered])
+  }
+}
+
+// What means something in a path, and any other character.
+type NamePiece = dot | slash | backslash | semicolon | escaped_dot | ascii(u8) | other(Char)
+type NamePieces = List<NamePiece> where it.size <= 5
+
+table NamePiece.text(self) -> Text {
+  :dot         => "."
+  :slash       => "/"
+  :backslash   => "\\"
+  :semicolon   => ";"
+  :escaped_dot => "%2E"
+  :ascii(byte) => "{Char(byte % 128)}"
+  :other(char) => "{char}"
+}
+
+test "whatever a recorded section is called, its limits can be lowered" (drawn: [NamePieces; 20])
+    with scenarios {
+  set_time_limit(120s)
+  with_server(() => {
+    owner = found_track_owner("ola")
+    id = owner.add_route([section("Plain")])
+    for pieces in drawn {
+      name = Name.of(pieces.map(piece => piece.text()).join("")) else continue
+      owner.check_section_name(id, name)
     }
   })
 }
