@@ -21,5 +21,6 @@
 - Accounts and teams are never deleted.
 - To someone outside a team, everything under its path is a 404.
 - While a track owner's approval is withdrawn, its routes are kept, but nobody can read, change or plan over them.
+- A stored section whose name doesn't fit in a path still counts in answers. To change its limits, its owner replaces the route, and has to rename it then.
 - Reused answers are kept in memory, so one is also worked out again after a restart, or if the cache was full.
 - A key belongs to its team, so it goes on working after the manager who made it has left, until it's revoked.

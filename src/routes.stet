@@ -49,7 +49,21 @@ fn show(_: SignedIn<Text>, id: Str) -> RouteResponse {
   RouteResponse { summary: format.Flat(summary(state, id, route)), sections: route.sections }
 }
 
-data NewRoute is Json { name: Name, sections: Sections }
+// A section's limits are changed by a path that ends in its name, and the server refuses some
+// paths. This isn't part of `Sections`, because a stored route may have such a name, and has to be
+// readable.
+type NewSections = Sections
+  where it.all(section => fits_in_path(section.name)),
+    "must have no name with a control character, or with . or .. alone between /, \\ or ;"
+
+const path_separators = ascii_set("/\\;")
+
+fn fits_in_path(name: Str) -> Bool {
+  name.bytes.all(byte => byte >= ' ' and byte != 0x7f)
+    and name.split_in(path_separators).all(part => part != "." and part != "..")
+}
+
+data NewRoute is Json { name: Name, sections: NewSections }
 
 fn create(caller: SignedIn<Text>, request: Request, team: Str, new: NewRoute) -> Response {
   database.write(request, caller, (state, tx) => {
@@ -68,7 +82,7 @@ fn create(caller: SignedIn<Text>, request: Request, team: Str, new: NewRoute) ->
 }
 
 // `revision` is the one that the client last read, so that it can't undo a limit that it never saw.
-data Replacement is Json { revision: Int, name: Name, sections: Sections }
+data Replacement is Json { revision: Int, name: Name, sections: NewSections }
 
 fn replace_one(
   caller: SignedIn<Text>,
