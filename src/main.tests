@@ -759,6 +759,20 @@ test "only a manager makes a key, with their password, and it outlasts them" wit
   })
 }
 
+test "only a team's managers can tell that it has no room for another key" with scenarios {
+  with_server(() => {
+    team = found_team("ann")
+    (member, outsider) = (team.add("bo", "member").0, sign_up("di"))
+    for _ in 0..100 { expect ask_for_key(team.manager, team).status() == 201 }
+    expect ask_for_key(team.manager, team).status() == 409
+
+    refusal = ask_for_key(outsider, team)
+    expect refusal.status() == 404
+    expect refusal.body == ask_for_key(outsider, Crew { ..team, path: "/teams/nobody" }).body
+    expect ask_for_key(member, team).status() == 403
+  })
+}
+
 // This calls every route with every id in its scene. With a rail route and a question in the scene
 // too, that's more than `two_worlds` can hold, so questions are left to src/privacy.stet's proof.
 test "another team and its key can't tell that a wagon type was added or changed" with scenarios {
