@@ -19,6 +19,12 @@ pub fn add_routes(edit router: http.Router<Text>) {
 fn create(caller: SignedIn<Text>, request: Request, team: Str) -> Response {
   claim before api_keys.create(rights: granted) { granted == :team(team) }
 
+  // The library looks at the team's keys before it runs the function below, and its refusals tell
+  // of them. So only a manager gets that far.
+  claim before api_keys.create {
+    access.viewer_for(caller: caller, team: team, action: :manage) returned _
+  }
+
   (password, label) = (account.password_if_sent(request), account.text_in(request, "label"))
   api_keys.create(
     request,
