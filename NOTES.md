@@ -19,7 +19,7 @@
 ## Other rules
 - A manager adds any account to a team by its name, with no invitation. Anyone may leave, except a team's last manager.
 - Accounts and teams are never deleted.
-- To someone outside a team, everything under its path is a 404.
+- To someone outside a team, it's as if it didn't exist: a well-formed request under its path gets a 404.
 - While a track owner's approval is withdrawn, its routes are kept, but nobody can read, change or plan over them.
 - A stored section whose name doesn't fit in a path still counts in answers. To change its limits, its owner replaces the route, and has to rename it then.
 - Reused answers are kept in memory, so one is also worked out again after a restart, or if the cache was full.

@@ -25,6 +25,7 @@ fn create(caller: SignedIn<Text>, request: Request, team: Str) -> Response {
     access.viewer_for(caller: caller, team: team, action: :manage) returned _
   }
 
+  _ = access.viewer_for(database.state(), caller, team, :manage)
   (password, label) = (account.password_if_sent(request), account.text_in(request, "label"))
   api_keys.create(
     request,
@@ -34,7 +35,8 @@ fn create(caller: SignedIn<Text>, request: Request, team: Str) -> Response {
     database,
     password_grace: 0s,
     (state, tx, key) => {
-      // The key is only saved if this succeeds.
+      // The key is only saved if this succeeds. The caller may have been demoted since the check
+      // above.
       claim if succeeds { state.seats.row((team, tx.user_id)) == :manager }
 
       _ = access.writer_for(state, tx, team, :manage)
