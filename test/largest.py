@@ -1,58 +1,10 @@
 #!/usr/bin/env python3
 """Sends the largest route and figures through the built server, and kills and restarts it."""
-import contextlib
 import csv
 import io
-import json
-import os
-import subprocess
-import time
-import urllib.error
 import urllib.parse
-import urllib.request
 
-BILLION = 1_000_000_000
-
-
-def call(status, method, path, token=None, body=None):
-    headers = {"content-type": "application/json"}
-    if token:
-        headers["authorization"] = f"Bearer {token}"
-    data = None if body is None else json.dumps(body).encode()
-    request = urllib.request.Request(os.environ["URL"] + path, data, headers, method=method)
-    try:
-        reply = urllib.request.urlopen(request, timeout=60)
-    except urllib.error.HTTPError as refusal:
-        reply = refusal
-    text = reply.read().decode("utf-8-sig")
-    assert reply.status == status, (method, path, reply.status, text[:300])
-    return json.loads(text) if "json" in reply.headers.get("content-type", "") else text
-
-
-@contextlib.contextmanager
-def server():
-    admin = {"ADMIN_NAME": "admin", "ADMIN_PASSWORD": "admin password"}
-    process = subprocess.Popen([os.environ["PROGRAM"]], env=os.environ | admin)
-    try:
-        for _ in range(600):
-            with contextlib.suppress(OSError):
-                call(200, "GET", "/healthz")
-                break
-            time.sleep(0.1)
-        yield
-    finally:
-        process.kill()
-        process.wait()
-
-
-def longest_name(n):
-    return "\N{STEAM LOCOMOTIVE}" * 96 + f"{n:04}"
-
-
-def largest_section(n):
-    bands = [{"up_to_kmh": 1000 - i, "max_axle_kg": BILLION - 19 + i} for i in range(20)]
-    return {"name": longest_name(n), "bands": bands, "max_kg_per_metre": BILLION}
-
+from service import BILLION, call, largest_section, longest_name, server
 
 with server():
     admin = call(200, "POST", "/login", body={"name": "admin", "password": "admin password"})
