@@ -22,5 +22,6 @@
 - To someone outside a team, it's as if it didn't exist: a well-formed request under its path gets a 404.
 - While a track owner's approval is withdrawn, its routes are kept, but nobody can read, change or plan over them.
 - A stored section whose name doesn't fit in a path still counts in answers. To change its limits, its owner replaces the route, and has to rename it then.
+- When the server's memory is full, a write that adds data gets a 507, or a 503 if it's large. A track owner can still change a route's limits, unless that adds more than about 1 KB to the route. For the largest route, that takes a memory limit of 256 MB or more.
 - Reused answers are kept in memory, so one is also worked out again after a restart, or if the cache was full.
 - A key belongs to its team, so it goes on working after the manager who made it has left, until it's revoked.

@@ -37,16 +37,18 @@ with server(STET_MEMORY="128M"):
     question = f"{team}/payload?route={route_id}&wagon_type={wagon_id}&speed_kmh=100"
     strangers_lists = [f"/teams/{found_team(stranger)}/wagon-types" for _ in range(20)]
 
-    # Strangers' wagon types alone would fill it, but routes do most of that sooner.
+    # Strangers' wagon types alone would fill it, but routes do most of that sooner. Near the limit,
+    # a request of this size may be refused for the memory that it needs to run, which is a 503.
     ballast = {"name": "Ballast", "sections": [largest_section(n) for n in range(300)]}
-    fill([f"{team}/routes"], ola, ballast)
+    while (status := send("POST", f"{team}/routes", ola, ballast)[0]) not in (503, 507):
+        assert status == 201, status
 
-    # Each of these needs more room: one for its stored reply, and one for its new sections.
+    # Each of these needs a little more room, for its stored reply or for its new sections.
     fill(strangers_lists, stranger, wagon)
     call(200, "PUT", f"{route}/sections/Bridge", ola, limits(18000), idempotency_key="k")
     assert call(200, "GET", question, ola)["payload_kg"] == 50000
 
     fill(strangers_lists, stranger, wagon)
-    sections = [{"name": f"Span {n}"} | limits(16000) for n in range(100)]
+    sections = [{"name": f"Span {n}"} | limits(16000) for n in range(5)]
     call(200, "PUT", route, ola, coast | {"revision": 2, "sections": sections})
     assert call(200, "GET", question, ola)["payload_kg"] == 42000
