@@ -63,7 +63,7 @@ The proofs trust Stet's libraries, including the store, the cache, the router an
 
 ### Replies and their reuse
 **Proved** (src/planning.stet, src/state.stet):
-- A question is looked up in the stored data as that request read it. What's found is the route and the team's wagon type that were asked for, and the look-up never refuses one of the team's people whose choice exists and is published.
+- A question is looked up in the stored data as that request read it. What's found is the route and the team's wagon type that were asked for, and never a route whose owner's approval is withdrawn. The look-up never refuses one of the team's people whose choice exists and is published.
 - The reply is what the cache returns for that question, and what's put in the cache is the answer above.
 - Two questions only share a cache entry if they have the same team, sections, wagon figures and speed. That rests on a route getting a higher revision whenever it changes, which is proved, and on a deleted route's id never coming back, which is only tested.
 

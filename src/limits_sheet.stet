@@ -100,6 +100,12 @@ fn rows(sections: [Section], wagon: Wagon, speed: SpeedKmh) -> List<Row> {
 pub fn write(sections: [Section], wagon: Wagon, speed: SpeedKmh) -> csv.Writer {
   require not sections.is_empty()
 
+  // The rows are made for this route, wagon and speed.
+  claim rows called
+  claim before rows(of_sections, for_wagon, at_speed) {
+    of_sections == sections and for_wagon == wagon and at_speed == speed
+  }
+
   var sheet = csv.Writer.for_people(',')
   sheet.write_header<Row>()
   for row in rows(sections, wagon, speed) {

@@ -22,13 +22,15 @@ import ./teams
 import ./track_owners
 import ./wagon_types
 
-// A saved wagon type can only be read for its team's people and keys. That takes this claim and
+// A saved wagon type can only be read for its team's people and keys. That takes these claims and
 // those in src/access.stet.
 claim never uses private_rows.read_as except [
   access.viewer_for,
   access.planner_for,
   access.writer_for,
 ]
+
+claim never uses private_rows.Private.read_for_index
 
 // Only a team's managers make, list or revoke its keys. That takes these claims and those in
 // src/team_keys.stet.

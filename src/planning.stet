@@ -41,6 +41,9 @@ pub fn Choice.look_up(
 ) -> Chosen {
   claim if succeeds { result.is_stored(state, team, self) }
 
+  // Nobody plans over a route whose owner's approval has been withdrawn.
+  claim if succeeds { state.track_owners.row(result.route.owner) is not none }
+
   // Someone in the team is never refused its own wagon type over an approved owner's route.
   claim if state.seats.row((team, caller.id)) is not none
       and state.wagon_types.row((team, @wagon_type))?.owner == team
