@@ -80,11 +80,11 @@ The proofs trust Stet's libraries, including the store, the cache, the router an
 - Only a caller with the admin's role approves a track owner, or withdraws that.
 - Only a manager changes who is in a team, except that its founder takes the first seat and anyone may leave. A team is never removed.
 
-**Proved** of keys (src/main.stet, src/team_keys.stet): no route that lets a key in can write, and only a team's managers make, list or revoke its keys.
+**Proved** of keys (src/main.stet, src/team_keys.stet): no route that lets a key in can write, and only a team's managers make, list or revoke its keys. Anyone else who asks for one is refused before the team's keys are counted.
 
-**Checked at run time:** the ranges of the figures, that bands loosen, that section names differ, the quotas, and that a team keeps a manager.
+**Checked at run time:** the ranges of the figures, that bands loosen, that section names differ, that new ones fit in a path, the quotas, and that a team keeps a manager.
 
-**Only tested:** that allowed changes are accepted; that the admin's role goes to the account in `ADMIN_NAME` and not to those who sign up; that making a key needs the password; and that a key stops working once it's revoked.
+**Only tested:** that allowed changes are accepted, including a lower limit for a section of any accepted name, or when memory is full; that a withdrawn owner's routes aren't listed or shown; that the admin's role goes to the account in `ADMIN_NAME` and not to those who sign up; that making a key needs the password; and that a key stops working once it's revoked.
 
 ### Other teams' wagon types
 **Proved** (src/access.stet, src/privacy.stet):
