@@ -223,8 +223,14 @@ test "a section can't be given a name that wouldn't fit in its path" with scenar
   with_server(() => {
     owner = found_track_owner("ola")
     id = owner.add_route([section("Plain")])
-    for name in ["Bridge\t", "Up\nline", "..", "Yard/./Quay"] {
-      expect owner.set_limits(id, section(name)).status() == 400
+    for (name, path_refusal) in [
+      ("Bridge\t", 400),
+      ("Up\nline", 400),
+      ("..", 400),
+      ("Yard/./Quay", 400),
+      ("\u{fffd}", 404),
+    ] {
+      expect owner.set_limits(id, section(name)).status() == path_refusal
       for reply in [
         owner.manager.post("{owner.path}/routes", coast([section(name)])),
         owner.replace_route(id, revision: 1, [section(name)]),
@@ -235,10 +241,11 @@ test "a section can't be given a name that wouldn't fit in its path" with scenar
   })
 }
 
-// A name is accepted if and only if a request can reach a section that has it.
-fn Crew.check_section_name(self, route: Str, name: Name) {
+// A name is accepted if and only if a request can reach a section that has it. `planners` isn't a
+// track owner, so it gets a 403 whenever its request reaches the handler.
+fn Crew.check_section_name(self, planners: Crew, route: Str, name: Name) {
   lowered = section(name, 18_000)
-  is_reachable = @set_limits(route, lowered).status() != 400
+  is_reachable = planners.set_limits(route, lowered).status() == 403
   revision = @manager.get("/routes/{route}").int_at("revision")
   expect @manager.post("{@path}/routes", coast([section(name)])).status()
     == if is_reachable { 201 } else { 400 }
@@ -269,11 +276,11 @@ test "whatever a recorded section is called, its limits can be lowered" (drawn: 
     with scenarios {
   set_time_limit(120s)
   with_server(() => {
-    owner = found_track_owner("ola")
+    (owner, planners) = (found_track_owner("ola"), found_team("ann"))
     id = owner.add_route([section("Plain")])
     for pieces in drawn {
       name = Name.of(pieces.map(piece => piece.text()).join("")) else continue
-      owner.check_section_name(id, name)
+      owner.check_section_name(planners, id, name)
     }
   })
 }
