@@ -47,7 +47,7 @@ Send a session's token or a team's key as a bearer token. A key works only where
 | `GET /teams/:team/limits.csv` | the team, or its key | The same. It has a row for each section |
 | `GET /healthz` | anyone | |
 
-A list, except of keys, takes `limit`, and `from`, which is the last page's `next`. A route has up to 1,000 sections with different names, and a section up to 20 bands. A section's name has to fit in a path, so it can't have an ASCII control character such as a tab, or a part that's only `.` or `..` when it's split at `/`, `\` and `;`. A band includes its top speed, and can't be stricter than a faster one. A team has up to 1,000 people, routes and wagon types, and 100 keys. An account founds up to 20 teams.
+A list, except of keys, takes `limit`, and `from`, which is the last page's `next`. A route has up to 1,000 sections with different names, and a section up to 20 bands. A section's name has to fit in a path, so it can't have an ASCII control character such as a tab, or a part that's only `.` or `..` when it's split at `/`, `\` and `;`. Nor can it be just U+FFFD. A band includes its top speed, and can't be stricter than a faster one. A team has up to 1,000 people, routes and wagon types, and 100 keys. An account founds up to 20 teams.
 
 ## How sure it is
 The proofs trust Stet's libraries, including the store, the cache, the router and the sign-in that says who is calling.

@@ -54,13 +54,14 @@ fn show(_: SignedIn<Text>, id: Str) -> RouteResponse {
 // readable.
 type NewSections = Sections
   where it.all(section => fits_in_path(section.name)),
-    "must have no name with a control character, or with . or .. alone between /, \\ or ;"
+    "must have no name with a control character, with . or .. between /, \\ or ;, or of just U+FFFD"
 
 const path_separators = ascii_set("/\\;")
 
 fn fits_in_path(name: Str) -> Bool {
   name.bytes.all(byte => byte >= ' ' and byte != 0x7f)
     and name.split_in(path_separators).all(part => part != "." and part != "..")
+    and name != "\u{fffd}"
 }
 
 data NewRoute is Json { name: Name, sections: NewSections }
