@@ -346,6 +346,21 @@ test "a planner is told the payload and the weakest section, which can change wi
   })
 }
 
+test "an edit of a section can't undo a lower limit that its sender hasn't seen" with scenarios {
+  with_server(() => {
+    trip = plan_trip([section("Bridge")])
+    owner = trip.owner
+    expect owner.replace_route(trip.route, revision: 1, [section("Bridge", 16_000)]).status() == 200
+
+    // A colleague changes the limit per metre, and sends the bands as they were at revision 1.
+    path = "{owner.path}/routes/{trip.route}/sections/Bridge"
+    var body = json.object().put("bands", section("Bridge").bands).put("max_kg_per_metre", 7_200)
+    if each(false, true) { body = body.put("revision", 1) }
+    _ = owner.manager.put(path, body.finish())
+    expect trip.ask(100).int_at("payload_kg") == 42_000
+  })
+}
+
 test "a route is unusable if the tare is too heavy or the speed too high, and has no payload"
     with scenarios {
   with_server(() => {
