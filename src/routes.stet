@@ -7,7 +7,7 @@ import server/verbs { Verbs }
 import ./access
 import ./figures { Bands, LimitKg, Name, Section, Sections }
 import ./paging { Page, Wanted }
-import ./state { database, Route, State }
+import ./state { database, Route, SeenRevision, State }
 import ./track_owners { TrackOwner }
 
 pub fn add_key_routes(edit router: http.Router<Text>) {
@@ -70,20 +70,18 @@ fn create(caller: SignedIn<Text>, request: Request, team: Str, new: NewRoute) ->
   database.write(request, caller, (state, tx) => {
     owner = access.track_owner_for(state, tx, team)
     id = tx.new_id()
-    route = Route {
-      owner: owner.team,
-      name: new.name,
-      revision: 1,
-      sections: Frozen.of(new.sections),
-    }
-
+    route = Route(owner.team, new.name, new.sections)
     state.routes.insert(id, route)
     Created(summary(state, id, route)).respond()
   })
 }
 
-// `revision` is the one that the client last read, so that it can't undo a limit that it never saw.
-data Replacement is Json { revision: Int, name: Name, sections: NewSections }
+// This stops a client from undoing a limit that it never saw.
+fn check_is_current(seen: SeenRevision, route: Route) {
+  if seen.number != route.revision { fail error.conflict(code: "stale_revision") }
+}
+
+data Replacement is Json { revision: SeenRevision, name: Name, sections: NewSections }
 
 fn replace_one(
   caller: SignedIn<Text>,
@@ -94,9 +92,9 @@ fn replace_one(
 ) -> Response {
   database.write(request, caller, (state, tx) => {
     current = access.track_owner_for(state, tx, team).route(state, id)
-    if body.revision != current.revision { fail error.conflict(code: "stale_revision") }
+    check_is_current(body.revision, current)
 
-    route = current.revised(body.name, body.sections)
+    route = current.revised(body.revision, body.name, body.sections)
     state.routes.put(id, route)
     http.json_of(200, summary(state, id, route))
   })

@@ -31,11 +31,36 @@ pub const admin_role = 1
 
 pub data Approval { by: Text }
 
-// The sections are frozen so that reading a route doesn't copy them.
-pub data Route { owner: Text, name: Name, revision: Int, sections: Frozen<Sections> }
+// The revision of a route that a client last read. It's a type of its own, read from the request's
+// body, so that a handler can't pass the stored revision in its place.
+pub type SeenRevision { pub readonly number: Int }
 
-pub fn Route.revised(self, name: Name, take sections: Sections) -> Route {
-  Route { owner: @owner, name, revision: @revision + 1, sections: Frozen.of(sections) }
+pub SeenRevision is StandIn {
+  fn stand_in(self) -> Int { @number }
+  fn from_stand_in(take number: Int) -> SeenRevision? { SeenRevision { number } }
+}
+
+// Other modules can only change a route with `revised`. The sections are frozen so that reading a
+// route doesn't copy them.
+pub type Route {
+  pub readonly owner: Text,
+  pub readonly name: Name,
+  pub readonly revision: Int,
+  pub readonly sections: Frozen<Sections>,
+}
+
+pub Route is store.Row
+
+pub fn Route.new(owner: Str, name: Name, take sections: Sections) -> Route {
+  Route { owner, name, revision: 1, sections: Frozen.of(sections) }
+}
+
+// This counts on from what the client saw, so `State.rules` only lets the result be saved if that's
+// still the current revision.
+pub fn Route.revised(self, seen: SeenRevision, name: Name, take sections: Sections) -> Route {
+  claim result.revision == seen.number + 1
+
+  Route { owner: @owner, name, revision: seen.number + 1, sections: Frozen.of(sections) }
 }
 
 // A route has either stayed as it was, or got a higher revision. Reusing answers depends on that.
@@ -167,6 +192,17 @@ pub State is saved_state.Stored {
 
     kept_revised = tx.keeps_rule("a route that changes gets a higher revision", is_revised)
     proved require kept_revised
+
+    from_current = routes.all_changes(before.routes, (_, old_route, new_route) => {
+      match (old_route, new_route) {
+        (some(was), some(now)) => now == was or now.revision == was.revision + 1
+        else => true
+      }
+    })
+
+    kept_from_current =
+      tx.keeps_rule("a route is only changed from its current revision", from_current)
+    proved require kept_from_current
 
     tx.guard_rule(
       "a track owner has at most 1,000 routes",

@@ -141,6 +141,15 @@ test "a route that changes gets a higher revision" {
   })
 }
 
+test "a route is only changed from its current revision" {
+  var before = with_route()
+  put_route(edit before, "coast", "red", revision: 3)
+  seen = SeenRevision { number: each(1..=5) }
+  expect (seen.number == 3) == is_allowed(before, "bo", state => {
+    _ = state.routes.update("coast", route => route = route.revised(seen, "Shore", route.sections))
+  })
+}
+
 test "a track owner has at most 1,000 routes" {
   size = each(1_000, 1_001)
   expect (size == 1_000) == is_allowed(with_route(), "cy", state => {
