@@ -8,7 +8,6 @@
 - **May anyone sign up?** Yes, and each account can store 20,000 wagon types, so strangers can fill the server: 16 accounts fill 256 MB. Nobody can then add a route or a wagon type, and nothing removes an account. They can also push other teams' answers out of the cache. The alternative is accounts or teams that the admin approves.
 - **Does someone have to agree to join a team?** No. A manager adds any account by its name. So a stranger can put a team with a familiar name in someone's list, or leave them as its last manager. Removing them again also makes repeats of their earlier writes, in any team, get 409 `already_done`. The alternative is an invitation.
 - **Should a key end when the manager who made it leaves?** It doesn't, since it belongs to the team. If they kept a copy, they can read the team's wagon types until it's revoked. The alternative would stop the team's tools whenever such a manager leaves.
-- **Should a change to one section need the route's revision?** It doesn't, though replacing a route does. So of two people who edit one section, the later can put back a limit that the earlier lowered, without seeing that. The alternative is a 409, which every client would have to handle.
 - **Are "Bridge", "bridge" and "Bridge " different sections?** Yes. Names are compared exactly, so two sections of a route can look alike in an answer. The alternative is to refuse such a route.
 
 ## Rules that must always hold
@@ -20,12 +19,14 @@
 6. Only its track owner changes a route's limits, and only the admin says who is a track owner.
 7. Only a team's people and keys see its wagon types, and a key changes nothing.
 8. Only a team's managers change its keys or who is in it, though anyone may leave.
+9. Nobody changes a route's limits from a revision that's no longer the current one.
 
 ## Other rules
 - Anyone may leave a team, except its last manager.
 - Accounts and teams are never deleted.
 - To someone outside a team, it's as if it didn't exist: a well-formed request under its path gets a 404.
 - While a track owner's approval is withdrawn, its routes are kept, but nobody can read, change or plan over them. A repeat of one of its own writes still gets the first reply.
+- An edit from a stale revision gets its 409 even if the change in between was to another section, or removed this one. Someone who may not change the route is refused for that first. Deleting a route needs no revision.
 - A stored section whose name doesn't fit in a path still counts in answers. To change its limits, its owner replaces the route, and has to rename it then.
 - When the server's memory is full, a write that adds data gets a 507, or a 503 if it's large. A track owner can still change a route's limits, unless that adds more than about 1 KB to the route. For the largest route, that takes a memory limit of 256 MB or more.
 - Reused answers are kept in memory, so one is also worked out again after a restart, or if the cache was full.

@@ -40,7 +40,7 @@ Send a session's token or a team's key as a bearer token. A key works only where
 | `PUT`, `DELETE /track-owners/:team` | the admin | |
 | `GET /routes`, `GET /routes/:id` | signed in, or a key | |
 | `POST /teams/:team/routes`, `PUT`, `DELETE …/:id` | a track owner's team | `name`, `sections`. A PUT also needs the current `revision`, or gets 409 |
-| `PUT /teams/:team/routes/:id/sections/:name` | a track owner's team | `bands`, `max_kg_per_metre` |
+| `PUT /teams/:team/routes/:id/sections/:name` | a track owner's team | `bands`, `max_kg_per_metre` and the route's current `revision`. Any other gets 409 `stale_revision` |
 | `GET /teams/:team/wagon-types`, `GET …/:id` | the team, or its key | |
 | `POST /teams/:team/wagon-types`, `PUT`, `DELETE …/:id` | the team | `name`, `tare_kg`, `axles`, `length_mm` |
 | `GET /teams/:team/payload` | the team, or its key | `route`, `wagon_type`, `speed_kmh` |
@@ -77,6 +77,7 @@ The proofs trust Stet's libraries, including the store, the cache, the router an
 ### Who may change what
 **Proved** of every change to the stored data (src/state.stet):
 - Only an approved track owner's people change its routes, and only a team's people change its wagon types.
+- A stored route is only changed from its current revision. That trusts a handler to pass on the `revision` in the request's body, which has a type of its own so that the stored one can't be mistaken for it.
 - Only a caller with the admin's role approves a track owner, or withdraws that.
 - Only a manager changes who is in a team, except that its founder takes the first seat and anyone may leave. A team is never removed.
 
@@ -84,7 +85,7 @@ The proofs trust Stet's libraries, including the store, the cache, the router an
 
 **Checked at run time:** the ranges of the figures, that bands loosen, that section names differ, that new ones fit in a path, the quotas, and that a team keeps a manager.
 
-**Only tested:** that allowed changes are accepted, including a lower limit for a section of any accepted name, or when memory is full; that a withdrawn owner's routes aren't listed or shown; that the admin's role goes to the account in `ADMIN_NAME` and not to those who sign up; that making a key needs the password; and that a key stops working once it's revoked.
+**Only tested:** that allowed changes are accepted, including a lower limit for a section of any accepted name, or when memory is full; that a stale edit's refusal is a 409, and a repeat gets the first reply; that a withdrawn owner's routes aren't listed or shown; that the admin's role goes to the account in `ADMIN_NAME` and not to those who sign up; that making a key needs the password; and that a key stops working once it's revoked.
 
 ### Other teams' wagon types
 **Proved** (src/access.stet, src/privacy.stet):

@@ -194,8 +194,12 @@ test "a route is refused if it has no sections, repeats a name, or is stricter a
   })
 }
 
-fn Crew.set_limits(self, route: Str, changed: Section) -> scenarios.Reply {
-  body = json.object().put("bands", changed.bands).put("max_kg_per_metre", changed.max_kg_per_metre)
+fn Crew.set_limits(self, route: Str, revision: Int, changed: Section) -> scenarios.Reply {
+  body = json.object()
+    .put("revision", revision)
+    .put("bands", changed.bands)
+    .put("max_kg_per_metre", changed.max_kg_per_metre)
+
   @manager.put("{@path}/routes/{route}/sections/{changed.name.percent_encode()}", body.finish())
 }
 
@@ -208,8 +212,8 @@ test "a route can't be replaced by someone who hasn't seen its latest limits" wi
   with_server(() => {
     owner = found_track_owner("ola")
     id = owner.add_route([section("Plain"), section("Up / Down")])
-    expect owner.set_limits(id, section("Up / Down", 18_000)).int_at("revision") == 2
-    expect owner.set_limits(id, section("Tunnel")).status() == 404
+    expect owner.set_limits(id, revision: 1, section("Up / Down", 18_000)).int_at("revision") == 2
+    expect owner.set_limits(id, revision: 2, section("Tunnel")).status() == 404
 
     expect owner.replace_route(id, revision: 1, [section("Tunnel")]).status() == 409
     expect owner.manager.get("/routes/{id}").json_at("sections")
@@ -230,7 +234,7 @@ test "a section can't be given a name that wouldn't fit in its path" with scenar
       ("Yard/./Quay", 400),
       ("\u{fffd}", 404),
     ] {
-      expect owner.set_limits(id, section(name)).status() == path_refusal
+      expect owner.set_limits(id, revision: 1, section(name)).status() == path_refusal
       for reply in [
         owner.manager.post("{owner.path}/routes", coast([section(name)])),
         owner.replace_route(id, revision: 1, [section(name)]),
@@ -245,15 +249,15 @@ test "a section can't be given a name that wouldn't fit in its path" with scenar
 // track owner, so it gets a 403 whenever its request reaches the handler.
 fn Crew.check_section_name(self, planners: Crew, route: Str, name: Name) {
   lowered = section(name, 18_000)
-  is_reachable = planners.set_limits(route, lowered).status() == 403
   revision = @manager.get("/routes/{route}").int_at("revision")
+  is_reachable = planners.set_limits(route, revision, lowered).status() == 403
   expect @manager.post("{@path}/routes", coast([section(name)])).status()
     == if is_reachable { 201 } else { 400 }
   expect @replace_route(route, revision, [section(name)]).status()
     == if is_reachable { 200 } else { 400 }
 
   if is_reachable {
-    expect @set_limits(route, lowered).status() == 200
+    expect @set_limits(route, revision + 1, lowered).status() == 200
     expect @manager.get("/routes/{route}").json_at("sections") == json.encode([lowered])
   }
 }
@@ -285,15 +289,22 @@ test "whatever a recorded section is called, its limits can be lowered" (drawn: 
   })
 }
 
-test "changes that are made at once to different sections are all kept" with scenarios {
+test "changes that are made at once to different sections are all kept, if stale ones are retried"
+    with scenarios {
   with_server(() => {
     owner = found_track_owner("ola")
     id = owner.add_route(List.filled_by(3, i => section("S{i}")))
     lowered = List.filled_by(3, i => section("S{i}", 15_000 + i))
-    statuses =
-      simulate(only: [], () => tasks.map_index(3, i => owner.set_limits(id, lowered[i]).status()))
+    revisions = simulate(only: [], () => tasks.map_index(3, i => {
+      for revision in 1..=3 {
+        reply = owner.set_limits(id, revision, lowered[i])
+        if reply.status() != 409 { return reply.int_at("revision") }
+      }
 
-    expect statuses == [200, 200, 200]
+      panic("an edit was refused more often than the route changed")
+    }))
+
+    expect revisions.sorted() == [2, 3, 4]
     expect owner.manager.get("/routes/{id}").json_at("sections") == json.encode(lowered)
   })
 }
@@ -361,6 +372,82 @@ test "an edit of a section can't undo a lower limit that its sender hasn't seen"
   })
 }
 
+fn one_band(name: Str, axle_kg: LimitKg, metre_kg: LimitKg = 8_000) -> Section {
+  Section {
+    name,
+    bands: [Band { up_to_kmh: 120, max_axle_kg: axle_kg }],
+    max_kg_per_metre: metre_kg,
+  }
+}
+
+fn is_refusal(reply: scenarios.Reply, status: Int, code: Str) -> Bool {
+  reply.status() == status and reply.text_at("error") == code
+}
+
+fn Trip.expect_bridge_allows(self, payload_kg: Int, limited_by: Str, revision: Int) {
+  reply = @ask(100)
+  expect reply.int_at("payload_kg") == payload_kg and reply.int_at("route_revision") == revision
+  expect reply.text_at("weakest_section") == "Bridge" and reply.text_at("limited_by") == limited_by
+}
+
+test "an edit of a section needs the route's current revision, unless it's a repeat"
+    with scenarios {
+  with_server(() => {
+    trip = plan_trip([one_band("Plain", 22_500), one_band("Bridge", 20_000)])
+    (owner, id) = (trip.owner, trip.route)
+    expect owner.set_limits(id, revision: 1, one_band("Bridge", 16_000)).int_at("revision") == 2
+    undo = owner.set_limits(id, revision: 1, one_band("Bridge", 20_000, 7_200))
+    expect is_refusal(undo, 409, "stale_revision")
+    trip.expect_bridge_allows(42_000, "axle_load", revision: 2)
+
+    lowered = one_band("Bridge", 16_000, 4_000)
+    body = json.object().put("bands", lowered.bands).put("max_kg_per_metre", 4_000).finish()
+    without_revision = owner.manager.put("{owner.path}/routes/{id}/sections/Bridge", body)
+    expect without_revision.status() == 400 and without_revision.text_at("field") == "revision"
+    expect is_refusal(owner.set_limits(id, revision: 3, lowered), 409, "stale_revision")
+
+    repeater = Crew { ..owner, manager: owner.manager.with_header("idempotency-key", "k") }
+    first = repeater.set_limits(id, revision: 2, lowered)
+    expect first.status() == 200 and first.int_at("revision") == 3
+    repeat = repeater.set_limits(id, revision: 2, lowered)
+    expect repeat.status() == 200 and repeat.body == first.body
+    trip.expect_bridge_allows(34_160, "metre_load", revision: 3)
+
+    expect owner.set_limits(id, revision: 2, one_band("Plain", 16_000)).status() == 409
+    expect owner.set_limits(id, revision: 2, one_band("Tunnel", 16_000)).status() == 409
+    expect owner.set_limits(id, revision: 3, one_band("Tunnel", 16_000)).status() == 404
+
+    outsider = Crew { ..owner, manager: trip.planners.manager }
+    for revision in [2, 3] {
+      expect outsider.set_limits(id, revision, lowered).status() == 404
+      expect is_refusal(trip.planners.set_limits(id, revision, lowered), 403, "not_a_track_owner")
+    }
+
+    trip.expect_bridge_allows(34_160, "metre_load", revision: 3)
+  })
+}
+
+test "of twenty edits that are made at once from one revision, just one is kept" with scenarios {
+  with_server(() => {
+    owner = found_track_owner("ola")
+    id = owner.add_route([one_band("Plain", 22_500), one_band("Bridge", 20_000)])
+    for revision in 1..3 {
+      _ = owner.set_limits(id, revision, one_band("Bridge", 16_000))
+    }
+
+    edits = List.filled_by(20, i => one_band("Bridge", 15_000 + i))
+    statuses = simulate(only: [], () => {
+      tasks.map_index(20, i => owner.set_limits(id, revision: 3, edits[i]).status())
+    })
+
+    expect statuses.sorted() == [200] + List.filled(19, 409)
+    kept = edits[statuses.find(200) else panic("one was accepted")]
+    route = owner.manager.get("/routes/{id}")
+    expect route.int_at("revision") == 4
+    expect route.json_at("sections") == json.encode([one_band("Plain", 22_500), kept])
+  })
+}
+
 test "a route is unusable if the tare is too heavy or the speed too high, and has no payload"
     with scenarios {
   with_server(() => {
@@ -393,7 +480,7 @@ test "an answer is reused until a section or the wagon type changes" with scenar
     wait(48h)
     expect trip.ask(100).body == first.body
 
-    _ = trip.owner.set_limits(trip.route, section("Bridge", 18_000))
+    _ = trip.owner.set_limits(trip.route, revision: 1, section("Bridge", 18_000))
     lowered = trip.ask(100)
     expect lowered.int_at("payload_kg") == 50_000 and lowered.text_at("weakest_section") == "Bridge"
     expect lowered.text_at("computed_at") != first.text_at("computed_at")
@@ -443,7 +530,8 @@ test "questions that race with a lower limit leave no old answer behind" with sc
     trip = plan_trip([section("Bridge")])
     payloads = simulate(only: [], () => tasks.map_index(3, i => {
       if i == 0 {
-        expect trip.owner.set_limits(trip.route, section("Bridge", 18_000)).status() == 200
+        expect trip.owner.set_limits(trip.route, revision: 1, section("Bridge", 18_000)).status()
+          == 200
       }
 
       trip.ask(100).int_at("payload_kg")
@@ -461,7 +549,8 @@ test "when a section and a wagon type change at once, each editor's next answer 
     wagon_path = "{trip.planners.path}/wagon-types/{trip.wagon_type}"
     payloads = simulate(only: [], () => tasks.map_index(3, i => {
       if i == 0 {
-        expect trip.owner.set_limits(trip.route, section("Bridge", 18_000)).status() == 200
+        expect trip.owner.set_limits(trip.route, revision: 1, section("Bridge", 18_000)).status()
+          == 200
       }
 
       if i == 1 {
@@ -481,7 +570,8 @@ test "whatever fails, a lower limit that was acknowledged is obeyed" with scenar
   with_server(() => {
     trip = plan_trip([section("Bridge")])
     expect trip.ask(100).int_at("payload_kg") == 58_000
-    reply = simulate(() => trip.owner.set_limits(trip.route, section("Bridge", 18_000)))
+    reply =
+      simulate(() => trip.owner.set_limits(trip.route, revision: 1, section("Bridge", 18_000)))
 
     // Even if the change was cut off, the answer is from the limits that the route now shows.
     shown = trip.owner.manager.get("/routes/{trip.route}").int_at("sections.0.bands.0.max_axle_kg")
@@ -532,6 +622,7 @@ type WagonEdit = tare(Level) | axles(Level) | length(Level)
 type Step =
   | edit_section(route: Slot, section: u8, change: TrackEdit)
   | replace_route(route: Slot, tracks: Tracks)
+  | send_stale_edits(route: Slot, tracks: Tracks)
   | swap_route_for_new(route: Slot, tracks: Tracks)
   | edit_wagon(wagon: Slot, change: WagonEdit)
   | swap_wagon_for_new(wagon: Slot, change: WagonEdit)
@@ -613,13 +704,22 @@ fn Model.apply(edit self, step: Step) {
       edit route = @routes[slot]
       at = Int(section) % route.tracks.size
       route.tracks[at] = route.tracks[at].edited(change)
+      edited = sections_of(route.tracks)[at]
+      expect @owner.set_limits(route.id, route.revision, edited).status() == 200
       route.revision += 1
-      expect @owner.set_limits(route.id, sections_of(route.tracks)[at]).status() == 200
     }
     :replace_route(slot, tracks) => {
       ModelRoute { id, revision, .. } = @routes[slot]
       expect @owner.replace_route(id, revision, sections_of(tracks)).status() == 200
       @routes[slot] = ModelRoute { id, revision: revision + 1, tracks }
+    }
+    :send_stale_edits(slot, tracks) => {
+      ModelRoute { id, revision, .. } = @routes[slot]
+      sections = sections_of(tracks)
+      for stale in [revision - 1, revision + 1] {
+        expect @owner.replace_route(id, stale, sections).status() == 409
+        for edited in sections { expect @owner.set_limits(id, stale, edited).status() == 409 }
+      }
     }
     :swap_route_for_new(slot, tracks) => {
       gone = @trip(slot, 0)
@@ -653,6 +753,7 @@ fn Model.apply(edit self, step: Step) {
     :edit_section(slot, _, _) | :replace_route(slot, _) | :swap_route_for_new(slot, _) =>
       route != slot
     :edit_wagon(slot, _) | :swap_wagon_for_new(slot, _) => wagon != slot
+    :send_stale_edits(_, _) => true
     :restart => false
   })
 }
@@ -727,6 +828,7 @@ test "a change to any one figure ends the answers that came from it" with scenar
       :edit_section(1, 1, :top(:middle)),
       :edit_section(1, 0, :axle(:low)),
       :replace_route(1, [Track { axle: :high }]),
+      :send_stale_edits(1, [Track { axle: :low }]),
       :swap_route_for_new(1, [Track { metre: :middle }]),
       :swap_wagon_for_new(1, :tare(:high)),
       :restart,
@@ -838,7 +940,7 @@ fn set_up_customer(name: Str) -> Customer {
   (old_tool, old_key) = team.add_key(team.manager)
   wagon_type = team.add_wagon_type(hopper(name: "{name} hopper"))
   route = team.add_route([section("Plain"), section("Bridge")])
-  _ = team.set_limits(route, section("Bridge", 18_000))
+  _ = team.set_limits(route, revision: 1, section("Bridge", 18_000))
   trip = Trip { owner: team, planners: team, route, wagon_type }
   for page in ["payload", "limits.csv"] { _ = member.get(trip.path(page, 100)) }
   Customer {

@@ -100,7 +100,7 @@ fn replace_one(
   })
 }
 
-data Limits is Json { bands: Bands, max_kg_per_metre: LimitKg }
+data Limits is Json { revision: SeenRevision, bands: Bands, max_kg_per_metre: LimitKg }
 
 // Changes the limits of one section, and leaves the others as they are.
 fn set_limits(
@@ -113,12 +113,14 @@ fn set_limits(
 ) -> Response {
   database.write(request, caller, (state, tx) => {
     current = access.track_owner_for(state, tx, team).route(state, id)
+    check_is_current(limits.revision, current)
+
     var sections: List<Section> = copy current.sections[..]
     edit section = sections.first_where(it => it.name == name.text) else fail error.not_found()
     section.bands = limits.bands
     section.max_kg_per_metre = limits.max_kg_per_metre
 
-    route = current.revised(current.name, sections)
+    route = current.revised(limits.revision, current.name, sections)
     state.routes.put(id, route)
     http.json_of(200, summary(state, id, route))
   })

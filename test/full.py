@@ -45,7 +45,8 @@ with server(STET_MEMORY="128M"):
 
     # Each of these needs a little more room, for its stored reply or for its new sections.
     fill(strangers_lists, stranger, wagon)
-    call(200, "PUT", f"{route}/sections/Bridge", ola, limits(18000), idempotency_key="k")
+    lowered = limits(18000) | {"revision": 1}
+    call(200, "PUT", f"{route}/sections/Bridge", ola, lowered, idempotency_key="k")
     assert call(200, "GET", question, ola)["payload_kg"] == 50000
 
     fill(strangers_lists, stranger, wagon)

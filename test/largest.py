@@ -31,7 +31,7 @@ with server():
     assert call(200, "GET", f"{team}/payload?{choice}", key) == answer
 
     last = urllib.parse.quote(longest_name(999))
-    lowered = {"bands": sections[999]["bands"], "max_kg_per_metre": 1_000_001}
+    lowered = {"revision": 2, "bands": sections[999]["bands"], "max_kg_per_metre": 1_000_001}
     call(200, "PUT", f"{team}/routes/{route_id}/sections/{last}", ola, lowered)
 
 with server():
