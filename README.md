@@ -31,6 +31,7 @@ Send a session's token or a team's key as a bearer token. A key works only where
 
 | Request | Who | Body or query |
 |-|-|-|
+| `POST /invitations` | the admin | None. The reply shows `code` once, with `expires_at`, seven days later |
 | `POST /join`, `/login`, `/logout` | anyone | `name`, `password` |
 | `GET`, `POST /teams` | signed in | `name` |
 | `GET /teams/:team/members` | the team | |

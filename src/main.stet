@@ -13,6 +13,7 @@ import server/private_rows
 import server/saved_state
 import ./access
 import ./accounts
+import ./invitations
 import ./planning
 import ./privacy
 import ./routes
@@ -53,6 +54,7 @@ fn add_routes_without_keys(edit router: http.Router<Text>) {
   claim before http.Router.with(_, options, _) { options.caller_kinds.is_empty() }
 
   accounts.add_routes(edit router)
+  invitations.add_routes(edit router)
   routes.add_routes(edit router)
   team_keys.add_routes(edit router)
   teams.add_routes(edit router)

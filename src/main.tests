@@ -931,6 +931,32 @@ test "someone who has left a team can't see a wagon type again by repeating a wr
   })
 }
 
+test "only the admin makes an invitation, which has a code of its own and lasts seven days"
+    with scenarios {
+  with_server(() => {
+    team = found_team("cy")
+    expect anonymous().post("/invitations", "").status() == 401
+    expect team.add_key(team.manager).0.post("/invitations", "").status() == 401
+    expect team.manager.post("/invitations", "").status() == 403
+
+    invitation = admin().post("/invitations", "")
+    expect invitation.status() == 201 and invitation.is_time_near("expires_at", 7 * 24h)
+    code = invitation.text_at("code")
+    expect code.size >= 32 and code != admin().post("/invitations", "").text_at("code")
+  })
+}
+
+test "an invitation's code is shown once, and is neither stored nor logged" with scenarios {
+  with_server(() => {
+    since = scenarios.checkpoint()
+    repeater = admin().with_header("idempotency-key", "k")
+    code = repeater.post("/invitations", "").text_at("code")
+    expect is_refusal(repeater.post("/invitations", ""), 409, "already_done")
+    expect scenarios.stored_rows("invitations").size == 1
+    expect scenarios.count_files_containing(code) == 0 and not since.was_logged(code)
+  })
+}
+
 // The next two tests find each route by themselves, and start from what this sets up.
 fn set_up_customer(name: Str) -> Customer {
   team = found_track_owner(name)
@@ -946,7 +972,7 @@ fn set_up_customer(name: Str) -> Customer {
   Customer {
     people: [team.manager, member, tool],
     staff: [admin()],
-    staff_only: ["PUT DELETE /track-owners/:team"],
+    staff_only: ["PUT DELETE /track-owners/:team", "POST /invitations"],
     refused: [
       (member, "POST DELETE /teams/:team/members/*"),
       (member, "/teams/:team/keys/*"),

@@ -31,6 +31,8 @@ pub const admin_role = 1
 
 pub data Approval { by: Text }
 
+pub data Invitation { expires_at: Moment }
+
 // The revision of a route that a client last read. It's a type of its own, read from the request's
 // body, so that a handler can't pass the stored revision in its place.
 pub type SeenRevision { pub readonly number: Int }
@@ -87,6 +89,9 @@ pub type State {
   pub track_owners: store.Table<Text, Approval> = store.Table(),
 
   pub routes: store.Table<Text, Route, store.InMemory, RouteIndexes> = store.Table(),
+
+  // Those that haven't been used, by the SHA-256 hash of their code.
+  pub invitations: store.Table<[u8; 32], Invitation> = store.Table(),
 }
 
 pub State is store.Tables
@@ -113,7 +118,7 @@ pub State is saved_state.Stored {
 
   fn rules(before: State, after: State, edit tx: Tx) {
     // A new table won't compile until it's listed here.
-    State { teams, seats, wagon_types, track_owners, routes } = after
+    State { teams, seats, wagon_types, track_owners, routes, invitations } = after
 
     tx.guard_rule(
       "a member founds at most 20 teams",
@@ -213,5 +218,13 @@ pub State is saved_state.Stored {
       ),
       message: "The team has too many routes.",
     )
+
+    admin_invites = invitations.all_changes(before.invitations, (_, _, invitation) => {
+      invitation is none or tx.role >= admin_role
+    })
+
+    kept_admin_invites =
+      tx.keeps_rule("only the admin makes or extends an invitation", admin_invites)
+    proved require kept_admin_invites
   }
 }

@@ -156,3 +156,17 @@ test "a track owner has at most 1,000 routes" {
     for i in 0..size { put_route(edit state, "{i}", "blue") }
   })
 }
+
+fn invite(edit state: State, lifetime: Duration) {
+  state.invitations.put([0; 32], Invitation { expires_at: Moment.epoch() + lifetime })
+}
+
+test "only the admin makes or extends an invitation" {
+  expect is_allowed(State {}, "admin", state => invite(edit state, 1h), role: admin_role)
+  expect not is_allowed(State {}, "ann", state => invite(edit state, 1h))
+
+  var invited = State {}
+  invite(edit invited, 1h)
+  expect not is_allowed(invited, "ann", state => invite(edit state, 2h))
+  expect is_allowed(invited, "ann", state => state.invitations.remove([0; 32]))
+}
