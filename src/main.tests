@@ -957,6 +957,27 @@ test "an invitation's code is shown once, and is neither stored nor logged" with
   })
 }
 
+fn join(name: Str, code: Str?, password: Str = "good password") -> scenarios.Reply {
+  var body = json.object().put("name", name).put("password", password)
+  if code is some(sent) { body = body.put("code", sent) }
+  anonymous().post("/join", body.finish())
+}
+
+fn can_log_in(name: Str) -> Bool {
+  anonymous().post("/login", "name={name}&password=good+password", :form).status() == 200
+}
+
+test "a stranger gets no account, and can't tell which names are taken" with scenarios {
+  with_server(() => {
+    expect admin().post("/invitations", "").status() == 201  // This one is for someone else.
+    for code in [none, some(""), some("nonsense")] {
+      for name in ["ann", "admin"] { expect is_refusal(join(name, code), 403, "not_invited") }
+    }
+
+    expect not can_log_in("ann")
+  })
+}
+
 // The next two tests find each route by themselves, and start from what this sets up.
 fn set_up_customer(name: Str) -> Customer {
   team = found_track_owner(name)
