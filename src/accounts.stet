@@ -2,6 +2,7 @@
 import server/http { Anyone, NoLimit, Request, Response, SignedIn }
 import server/members
 import server/verbs { Verbs }
+import ./invitations
 import ./state { database }
 
 pub fn add_routes(edit router: http.Router<Text>) {
@@ -16,6 +17,9 @@ pub fn add_routes(edit router: http.Router<Text>) {
 
 // server/members limits the rate of these two itself.
 fn join(_: Anyone<NoLimit>, request: Request) -> Response {
+  claim members.sign_up_and_log_in.calls.size <= 1
+  claim if succeeds { invitations.use_up returned _ }
+
   members.sign_up_by_name(request, database)
 }
 

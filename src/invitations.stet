@@ -1,9 +1,12 @@
 // The invitations by which the admin lets new people in.
+import error
 import json { Json }
+import sha256 { sha256 }
 import server/auth
 import server/http { Request, Response, Staff }
+import server/saved_state { Tx }
 import server/verbs { Verbs }
-import ./state { database, Invitation }
+import ./state { database, Invitation, State }
 
 pub fn add_routes(edit router: http.Router<Text>) { router.write("POST /invitations", create) }
 
@@ -20,4 +23,30 @@ fn create(admin: Staff<Text>, request: Request) -> Response {
     tx.mark_response_secret()
     http.json_of(201, InvitationResponse { expires_at }).with_token("code", code)
   })
+}
+
+// Returns the key of the code's invitation, or fails with 403 unless that can still be used.
+pub fn find(state: State, code: Str?, now: Moment) -> [u8; 32] {
+  if code is some(text) {
+    key = sha256(text)
+    if state.invitations.get(key) is some(invitation) and now < invitation.expires_at { return key }
+  }
+
+  fail error.forbidden(code: "not_invited")
+}
+
+pub fn use_up(edit state: State, tx: Tx, code: Str?) {
+  // It takes a code whose invitation is stored and hasn't expired, and any such code will do.
+  claim succeeds
+    == (code is some(text)
+      and (old state).invitations.row(sha256(text)) is some(invitation)
+      and tx.now < invitation.expires_at)
+
+  // That invitation is then gone, and no other is.
+  claim if succeeds and code is some(text) {
+    state.invitations.row(sha256(text)) is none
+      and state.invitations.differs_only_at((old state).invitations, sha256(text))
+  }
+
+  state.invitations.remove(find(state, code, tx.now))
 }

@@ -41,6 +41,15 @@ claim never uses api_keys.list except [team_keys.list]
 claim never uses api_keys.revoke except [team_keys.revoke, api_keys.create]
 claim never uses api_keys.revoke_team_keys
 
+// Each new account but the admin's uses up an invitation. That takes these claims, those in
+// `accounts.join` and `invitations.use_up`, and the rule in src/state.stet on who makes one.
+claim never uses members.add_account
+claim never uses members.sign_up except [members.sign_up_and_log_in]
+claim never uses members.sign_up_and_log_in except [accounts.join]
+claim never uses members.sign_up_as_guest
+claim never uses members.sign_up_by_name
+claim never uses members.sign_up_with_identity
+
 // A key changes nothing. That takes this claim and the two in the functions that it lists.
 claim never uses http.Router.with except [add_routes_without_keys, add_key_routes]
 
