@@ -5,7 +5,6 @@
 - **Does a wagon have a greatest load of its own?** The spec gives it none, so the payload is only what the track allows, and can be more than the wagon is built for. The weight is taken to be spread evenly over the axles and the length.
 - **Who is a track owner?** A team that the operator's admin has approved, since anyone can sign up. Every signed-in caller can read its routes. Wagon types are private to their team.
 - **Can routes share a section?** No. A section belongs to one route, so track that two routes use has to be changed in both.
-- **May anyone sign up?** Yes, and each account can store 20,000 wagon types, so strangers can fill the server: 16 accounts fill 256 MB. Nobody can then add a route or a wagon type, and nothing removes an account. They can also push other teams' answers out of the cache. The alternative is accounts or teams that the admin approves.
 - **Does someone have to agree to join a team?** No. A manager adds any account by its name. So a stranger can put a team with a familiar name in someone's list, or leave them as its last manager. Removing them again also makes repeats of their earlier writes, in any team, get 409 `already_done`. The alternative is an invitation.
 - **Should a key end when the manager who made it leaves?** It doesn't, since it belongs to the team. If they kept a copy, they can read the team's wagon types until it's revoked. The alternative would stop the team's tools whenever such a manager leaves.
 - **Are "Bridge", "bridge" and "Bridge " different sections?** Yes. Names are compared exactly, so two sections of a route can look alike in an answer. The alternative is to refuse such a route.
@@ -20,8 +19,11 @@
 7. Only a team's people and keys see its wagon types, and a key changes nothing.
 8. Only a team's managers change its keys or who is in it, though anyone may leave.
 9. Nobody changes a route's limits from a revision that's no longer the current one.
+10. Each new account, apart from the admin's, uses up one invitation that the admin made and that hadn't expired, and no invitation makes two.
 
 ## Other rules
+- A join is checked in this order: a missing `name` or `password`, or a field that isn't text, gets 400; a bad code gets 403; and only then are the name and the password judged. A refused join leaves its code good.
+- An invitation can't be listed or withdrawn. A repeat of `POST /invitations` with its idempotency key gets 409 `already_done`, since the code isn't stored.
 - Anyone may leave a team, except its last manager.
 - Accounts and teams are never deleted.
 - To someone outside a team, it's as if it didn't exist: a well-formed request under its path gets a 404.

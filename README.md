@@ -26,13 +26,26 @@ api "/teams/$team/payload?route=$route&wagon_type=$wagon&speed_kmh=100"
 ```
 `limited_by` is `axle_load`, `metre_load` or `speed`, and is `axle_load` if the two limits tie. An `unusable` answer has no `payload_kg`. If the tare is too heavy, it has `excess_kg` and names the section that's exceeded most, even if another has no band for the speed. A reused answer keeps its `computed_at`. Payloads are rounded down, and of equally weak sections the first is named.
 
+## Bring a new person in
+The admin makes an invitation, and passes its code on. It works once, for whoever has it, until its `expires_at`. A join without a good code gets 403 `not_invited`.
+```sh
+code=$(api /invitations -X POST | field code)
+
+# The new person chooses a name and a password. The reply has their token.
+curl -s localhost:8080/join -d "name=ann&password=ann+password&code=$code"
+
+# They can then found a team, or a manager can add them to one.
+api /teams/$team/members -d '{"name":"ann","role":"member"}'
+```
+
 ## The API
 Send a session's token or a team's key as a bearer token. A key works only where it's listed.
 
 | Request | Who | Body or query |
 |-|-|-|
 | `POST /invitations` | the admin | None. The reply shows `code` once, with `expires_at`, seven days later |
-| `POST /join`, `/login`, `/logout` | anyone | `name`, `password` |
+| `POST /join` | anyone with a code | `name`, `password`, `code` |
+| `POST /login`, `/logout` | anyone | `name`, `password` |
 | `GET`, `POST /teams` | signed in | `name` |
 | `GET /teams/:team/members` | the team | |
 | `POST /teams/:team/members`, `DELETE …/:id` | its managers | `name`, `role` (`manager` or `member`) |
@@ -74,6 +87,14 @@ The proofs trust Stet's libraries, including the store, the cache, the router an
 **Proved** of its rows (src/limits_sheet.stet): they're made from the route, wagon type and speed that were asked for. Each section has one, in order, with that section's own figures and verdict. Just one is marked weakest, and it has the answer's section, status, payload and `limited_by`. No row allows less than the answer's payload.
 
 **Only tested:** writing those rows as text, and sending it.
+
+### Who gets an account
+**Proved** (src/main.stet, src/accounts.stet, src/invitations.stet, src/state.stet):
+- Only a caller with the admin's role makes an invitation, or changes when it expires.
+- A join makes at most one account, and only in a change that uses up an invitation that's stored and hasn't expired. That invitation is then gone, and no other is.
+- No other code calls the functions of server/members that sign someone up or add an account, except to add the admin from the settings.
+
+**Only tested:** that a join with a good code is accepted; that codes differ, last seven days and aren't stored or logged; that a stranger can't tell which names are taken; and that a code outlasts a refused join or a restart. Joins are also tried in races and crashes. That a code can't be guessed rests on the library's random tokens.
 
 ### Who may change what
 **Proved** of every change to the stored data (src/state.stet):

@@ -1,6 +1,8 @@
 // Signing up, logging in and logging out.
+import server/account
 import server/http { Anyone, NoLimit, Request, Response, SignedIn }
 import server/members
+import server/saved_state { Draft }
 import server/verbs { Verbs }
 import ./invitations
 import ./state { database }
@@ -15,12 +17,28 @@ pub fn add_routes(edit router: http.Router<Text>) {
   })
 }
 
-// server/members limits the rate of these two itself.
+// server/members limits the rate of these two itself. It doesn't see a join without a good code,
+// which costs only a look-up.
 fn join(_: Anyone<NoLimit>, request: Request) -> Response {
   claim members.sign_up_and_log_in.calls.size <= 1
   claim if succeeds { invitations.use_up returned _ }
 
-  members.sign_up_by_name(request, database)
+  (login, code) = (members.login_in(request, "name"), account.text_if_sent(request, "code"))
+
+  // This turns a stranger away before their password is hashed or their name is looked up.
+  _ = invitations.find(database.state(), code, Clock.now())
+
+  members.sign_up_and_log_in(request, login, database, (Draft { state, tx }, member) => {
+    // The account is only saved if this succeeds, and in the same change.
+    claim if succeeds { invitations.use_up returned _ }
+
+    invitations.use_up(edit state, tx, code)
+    member.to_member().to_response()
+  }) catch refusal {
+    // Another join may have used the code since, and taken the same name.
+    if refusal.status == 409 { _ = invitations.find(database.state(), code, Clock.now()) }
+    fail refusal
+  }
 }
 
 fn log_in(_: Anyone<NoLimit>, request: Request) -> Response {

@@ -3,6 +3,7 @@ import csv
 import format
 import json { Json }
 import tasks
+import time
 import server/access_test { Customer }
 import server/request_search
 import server/scenarios { TestClient, anonymous, as_user, kill, start, wait }
@@ -19,15 +20,18 @@ fn admin() -> TestClient {
     .with_login(anonymous().post("/login", "name=admin&password=admin+password", :form))
 }
 
-fn sign_up(name: Str) -> TestClient {
-  as_user(name).with_login(anonymous().post("/join", "name={name}&password={name}+password", :form))
+fn invite() -> Text { admin().post("/invitations", "").text_at("code") }
+
+fn sign_up(name: Str, code: Text? = none) -> TestClient {
+  form = "name={name}&password={name}+password&code={code else invite()}"
+  as_user(name).with_login(anonymous().post("/join", form, :form))
 }
 
 // A team, and its founder.
 data Crew { manager: TestClient, id: Text, path: Text }
 
-fn found_team(name: Str) -> Crew {
-  manager = sign_up(name)
+fn found_team(name: Str, code: Text? = none) -> Crew {
+  manager = sign_up(name, code)
   id = manager.post("/teams", json.object().put("name", "{name} rail").finish()).text_at("id")
   Crew { manager, id, path: "/teams/{id}" }
 }
@@ -897,12 +901,20 @@ test "only a team's managers can tell that it has no room for another key" with 
   })
 }
 
+// Like `invite`, but it's left out of the scene's record, where `two_worlds` finds what to send.
+fn invite_unlogged() -> Text {
+  login = anonymous().new_request("POST", "/login", "name=admin&password=admin+password", :form)
+  inviter = as_user("admin").with_login(scenarios.send_unlogged(login))
+  scenarios.send_unlogged(inviter.new_request("POST", "/invitations", "")).text_at("code")
+}
+
 // This calls every route with every id in its scene. With a rail route and a question in the scene
 // too, that's more than `two_worlds` can hold, so questions are left to src/privacy.stet's proof.
 test "another team and its key can't tell that a wagon type was added or changed" with scenarios {
   set_time_limit(5m)
   two_worlds.run(with_server, worlds => {
-    (rival, team) = (found_team("cy"), found_team("ann"))  // The team's rows sort last.
+    rival = found_team("cy", invite_unlogged())
+    team = found_team("ann", invite_unlogged())  // Its rows sort last.
     (ann, path) = (team.manager, "{team.path}/wagon-types")
     _ = rival.add_wagon_type(hopper())
     id = team.add_wagon_type(hopper())
@@ -914,6 +926,10 @@ test "another team and its key can't tell that a wagon type was added or changed
 
     // A page's `next` mustn't show that another team's rows come after it.
     for crew in [team, rival] { _ = rival.manager.get("{crew.path}/wagon-types?limit=1") }
+
+    // `two_worlds` can't invite someone to try this on, so it needs an example.
+    ann_id = ann.get("{team.path}/members").text_at("items.0.id")
+    for outsider in outsiders { _ = outsider.delete("{team.path}/members/{ann_id}") }
   })
 }
 
@@ -942,7 +958,7 @@ test "only the admin makes an invitation, which has a code of its own and lasts 
     invitation = admin().post("/invitations", "")
     expect invitation.status() == 201 and invitation.is_time_near("expires_at", 7 * 24h)
     code = invitation.text_at("code")
-    expect code.size >= 32 and code != admin().post("/invitations", "").text_at("code")
+    expect code.size >= 32 and code != invite()
   })
 }
 
@@ -969,12 +985,78 @@ fn can_log_in(name: Str) -> Bool {
 
 test "a stranger gets no account, and can't tell which names are taken" with scenarios {
   with_server(() => {
-    expect admin().post("/invitations", "").status() == 201  // This one is for someone else.
+    _ = invite()  // This one is for someone else.
     for code in [none, some(""), some("nonsense")] {
       for name in ["ann", "admin"] { expect is_refusal(join(name, code), 403, "not_invited") }
     }
 
     expect not can_log_in("ann")
+  })
+}
+
+test "a code outlasts refused joins and a restart, and then makes just one account" with scenarios {
+  with_server(() => {
+    code = invite()
+    expect is_refusal(join("admin", code), 409, "taken")
+    expect is_refusal(join("", code), 400, "bad_name")
+    expect is_refusal(join("ann", code, password: "a"), 400, "bad_password")
+    kill()
+    start([])
+
+    joined = join("ann", code)
+    expect joined.status() == 200 and joined.text_at("name") == "ann" and joined.int_at("role") == 0
+    expect as_user("ann").with_login(joined).get("/teams").status() == 200
+    kill()
+    start([])
+
+    expect is_refusal(join("bob", code), 403, "not_invited") and not can_log_in("bob")
+    expect is_refusal(join("ann", code), 403, "not_invited")
+  })
+}
+
+test "of ten joins that are sent at once with one code, just one makes an account" with scenarios {
+  set_time_limit(120s)
+  with_server(() => {
+    code = invite()
+    replies = simulate(only: [], () => tasks.map_index(10, i => join("person{i}", code)))
+    expect replies.count(reply => reply.status() == 200) == 1
+    expect replies.count(reply => is_refusal(reply, 403, "not_invited")) == 9
+    for i, reply in replies { expect can_log_in("person{i}") == (reply.status() == 200) }
+  })
+}
+
+test "when two joins race for a name, the loser is told of a used code, or keeps a good one"
+    with scenarios {
+  with_server(() => {
+    (first, shares_code) = (invite(), each(true, false))
+    codes = [first, if shares_code { first } else { invite() }]
+    statuses = simulate(only: [], () => tasks.map_index(2, i => join("ann", codes[i]).status()))
+    expect statuses.sorted() == [200, if shares_code { 403 } else { 409 }]
+    for i, code in codes {
+      expect join("person{i}", code).status() == if statuses[i] == 409 { 200 } else { 403 }
+    }
+  })
+}
+
+test "whatever fails during a join, its code is used up if and only if it made the account"
+    with scenarios {
+  with_server(() => {
+    code = invite()
+    reply = simulate(() => join("ann", code))
+    has_account = can_log_in("ann")
+    expect has_account or reply.end is not :status(200)
+    expect join("bob", code).status() == if has_account { 403 } else { 200 }
+  })
+}
+
+test "a code works until its `expires_at`, and not at it" with scenarios {
+  with_server(() => {
+    invitations = List.filled_by(2, _ => admin().post("/invitations", ""))
+    for i, (time_left, status) in [(1s, 200), (0s, 403)] {
+      expires_at = time.parse(invitations[i].text_at("expires_at")) else panic("it's a time")
+      scenarios.move_clock(expires_at - time_left - Moment.from_ms(scenarios.checkpoint().at))
+      expect join("person{i}", invitations[i].text_at("code")).status() == status
+    }
   })
 }
 
@@ -1012,6 +1094,8 @@ test "each route keeps customers apart" with scenarios {
   set_time_limit(5m)
   access_test.run(with_server, set_up_customer, [
     :shared_input("POST /teams/:team/members", "name"),  // A manager may add any account.
+    :shared_input("POST /join", "code"),  // A code works for whoever has it, in a team or not.
+    :outlives_removal("POST /join"),
     :shared_reply("GET /track-owners"),
     :shared_input("GET /teams/:team/payload", "route"),
     :shared_input("GET /teams/:team/limits.csv", "route"),

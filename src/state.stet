@@ -109,7 +109,7 @@ fn State.acts_for_track_owner(self, user_id: Str, team: Str) -> Bool {
 pub State is saved_state.Stored {
   keeps_members = true
 
-  // Anyone can sign up and fill the server, and that mustn't stop a limit from being lowered. So a
+  // Other teams can fill the server, and that mustn't stop a limit from being lowered. So a
   // change to a stored route may use the room that the store keeps in reserve.
   fn add_to_change(before: State, edit after: State, edit tx: Tx) {
     leaves_routes_alone = after.routes.all_old_rows(before.routes, _ => false)

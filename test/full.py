@@ -1,10 +1,6 @@
 #!/usr/bin/env python3
 """Fills the built server's memory, and checks that a track owner can still lower a limit."""
-from service import call, largest_section, longest_name, send, server
-
-
-def join(name):
-    return call(200, "POST", "/join", body={"name": name, "password": f"{name} password"})["token"]
+from service import call, join, largest_section, longest_name, send, server
 
 
 def found_team(token):
@@ -25,7 +21,7 @@ def fill(paths, token, body):
 
 with server(STET_MEMORY="128M"):
     admin = call(200, "POST", "/login", body={"name": "admin", "password": "admin password"})
-    ola, stranger = join("ola"), join("eve")
+    ola, eve = join(admin["token"], "ola"), join(admin["token"], "eve")
     team_id = found_team(ola)
     team = f"/teams/{team_id}"
     call(200, "PUT", f"/track-owners/{team_id}", admin["token"])
@@ -35,21 +31,21 @@ with server(STET_MEMORY="128M"):
     route_id = call(201, "POST", f"{team}/routes", ola, coast)["id"]
     route = f"{team}/routes/{route_id}"
     question = f"{team}/payload?route={route_id}&wagon_type={wagon_id}&speed_kmh=100"
-    strangers_lists = [f"/teams/{found_team(stranger)}/wagon-types" for _ in range(20)]
+    eves_lists = [f"/teams/{found_team(eve)}/wagon-types" for _ in range(20)]
 
-    # Strangers' wagon types alone would fill it, but routes do most of that sooner. Near the limit,
+    # Wagon types alone would fill it, but routes do most of that sooner. Near the limit,
     # a request of this size may be refused for the memory that it needs to run, which is a 503.
     ballast = {"name": "Ballast", "sections": [largest_section(n) for n in range(300)]}
     while (status := send("POST", f"{team}/routes", ola, ballast)[0]) not in (503, 507):
         assert status == 201, status
 
     # Each of these needs a little more room, for its stored reply or for its new sections.
-    fill(strangers_lists, stranger, wagon)
+    fill(eves_lists, eve, wagon)
     lowered = limits(18000) | {"revision": 1}
     call(200, "PUT", f"{route}/sections/Bridge", ola, lowered, idempotency_key="k")
     assert call(200, "GET", question, ola)["payload_kg"] == 50000
 
-    fill(strangers_lists, stranger, wagon)
+    fill(eves_lists, eve, wagon)
     sections = [{"name": f"Span {n}"} | limits(16000) for n in range(5)]
     call(200, "PUT", route, ola, coast | {"revision": 2, "sections": sections})
     assert call(200, "GET", question, ola)["payload_kg"] == 42000

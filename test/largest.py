@@ -4,16 +4,15 @@ import csv
 import io
 import urllib.parse
 
-from service import BILLION, call, largest_section, longest_name, server
+from service import BILLION, call, join, largest_section, longest_name, server
 
 with server():
     admin = call(200, "POST", "/login", body={"name": "admin", "password": "admin password"})
-    login = {"name": "ola", "password": "ola password"}
-    ola = call(200, "POST", "/join", body=login)["token"]
+    ola = join(admin["token"], "ola")
     team_id = call(201, "POST", "/teams", ola, {"name": longest_name(0)})["id"]
     team = f"/teams/{team_id}"
     call(200, "PUT", f"/track-owners/{team_id}", admin["token"])
-    key = call(201, "POST", f"{team}/keys", ola, {"label": "tool", "password": login["password"]})["key"]
+    key = call(201, "POST", f"{team}/keys", ola, {"label": "tool", "password": "ola password"})["key"]
 
     wagon = {"name": longest_name(0), "tare_kg": BILLION, "axles": 1000, "length_mm": 1_000_000}
     wagon_id = call(201, "POST", f"{team}/wagon-types", ola, wagon)["id"]

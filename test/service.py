@@ -32,6 +32,13 @@ def call(status, method, path, *args, **options):
     return reply
 
 
+def join(admin, name):
+    """Invites someone and signs them up. Returns their token."""
+    code = call(201, "POST", "/invitations", admin)["code"]
+    login = {"name": name, "password": f"{name} password"}
+    return call(200, "POST", "/join", body=login | {"code": code})["token"]
+
+
 @contextlib.contextmanager
 def server(**settings):
     admin = {"ADMIN_NAME": "admin", "ADMIN_PASSWORD": "admin password"}
