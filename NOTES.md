@@ -1,13 +1,7 @@
 # Notes
 
 ## Open questions about the spec
-- **What if the speed is above a section's fastest band?** The section gives no axle limit there, so the answer is `unusable`, limited by `speed`. We don't assume that the train slows down for it.
-- **Does a wagon have a greatest load of its own?** The spec gives it none, so the payload is only what the track allows, and can be more than the wagon is built for. The weight is taken to be spread evenly over the axles and the length.
-- **Who is a track owner?** A team that the operator's admin has approved, since anyone can sign up. Every signed-in caller can read its routes. Wagon types are private to their team.
-- **Can routes share a section?** No. A section belongs to one route, so track that two routes use has to be changed in both.
-- **Does someone have to agree to join a team?** No. A manager adds any account by its name. So a stranger can put a team with a familiar name in someone's list, or leave them as its last manager. Removing them again also makes repeats of their earlier writes, in any team, get 409 `already_done`. The alternative is an invitation.
-- **Should a key end when the manager who made it leaves?** It doesn't, since it belongs to the team. If they kept a copy, they can read the team's wagon types until it's revoked. The alternative would stop the team's tools whenever such a manager leaves.
-- **Are "Bridge", "bridge" and "Bridge " different sections?** Yes. Names are compared exactly, so two sections of a route can look alike in an answer. The alternative is to refuse such a route.
+- **Should the operator be able to remove an account?** Nothing does. Someone who was invited, or who signed up before that took an invitation, can still store 20,000 wagon types, so a few of them could fill the server. The alternative is a way for the admin to close an account and delete its teams' data.
 
 ## Rules that must always hold
 1. The payload never exceeds what any section allows at the chosen speed.
@@ -22,6 +16,13 @@
 10. Each new account, apart from the admin's, uses up one invitation that the admin made and that hadn't expired, and no invitation makes two.
 
 ## Other rules
+- A speed above a section's fastest band is `unusable`, limited by `speed`. The train isn't assumed to slow down for it.
+- The payload is what the track allows. A wagon type has no limit of its own, so that can be more than it's built for. The weight is taken to be spread evenly over the axles and the length.
+- A track owner is a team that the admin approves. Every signed-in caller can read its routes.
+- Routes don't share sections, so track that two routes use has to be changed in both.
+- Section names are compared exactly, so "Bridge", "bridge" and "Bridge " are different sections.
+- A manager adds an account to a team by its name, without its agreement. Removing it again makes repeats of its earlier writes, in any team, get 409 `already_done`.
+- A key belongs to its team, and outlasts the manager who made it.
 - A join is checked in this order: a missing `name` or `password`, or a field that isn't text, gets 400; a bad code gets 403; and only then are the name and the password judged. A refused join leaves its code good.
 - An invitation can't be listed or withdrawn. A repeat of `POST /invitations` with its idempotency key gets 409 `already_done`, since the code isn't stored.
 - Anyone may leave a team, except its last manager.
