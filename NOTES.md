@@ -23,7 +23,7 @@
 - Section names are compared exactly, so "Bridge", "bridge" and "Bridge " are different sections.
 - A manager adds an account to a team by its name, without its agreement. Removing it again makes repeats of its earlier writes, in any team, get 409 `already_done`.
 - A key belongs to its team, and outlasts the manager who made it.
-- A join is checked in this order: a missing `name` or `password`, or a field that isn't text, gets 400; a bad code gets 403; and only then are the name and the password judged. A refused join leaves its code good.
+- A join is checked in this order: a body without a `name` and a `password`, or with a NUL in its code, gets 400; any other bad code gets 403; and only then are the name and the password judged. A refused join leaves its code good.
 - An invitation can't be listed or withdrawn. A repeat of `POST /invitations` with its idempotency key gets 409 `already_done`, since the code isn't stored.
 - Anyone may leave a team, except its last manager.
 - Accounts and teams are never deleted.
