@@ -1,23 +1,27 @@
 # Notes
 
 ## Open questions about the spec
-- **Should the operator be able to remove an account?** Nothing does. Someone who was invited, or who signed up before that took an invitation, can still store 20,000 wagon types, so a few of them could fill the server. The alternative is a way for the admin to close an account and delete its teams' data.
+None.
 
 ## Rules that must always hold
 1. The payload never exceeds what any section allows at the chosen speed.
 2. The section named as weakest allows exactly that payload.
 3. Lowering the speed never lowers the payload, or makes a usable route unusable.
-4. If the tare alone exceeds a section's limit, the answer is `unusable` and names such a section. A payload is never negative.
-5. Once a section or a wagon type has changed, nobody gets an answer from its old figures.
+4. If the tare alone exceeds a section's limit, the payload answer is `unusable` and names such a section. A payload is never negative.
+5. Once a section or a wagon type has changed, nobody gets an answer or a plan from its old figures.
 6. Only its track owner changes a route's limits, and only the admin says who is a track owner.
 7. Only a team's people and keys see its wagon types, and a key changes nothing.
 8. Only a team's managers change its keys or who is in it, though anyone may leave.
 9. Nobody changes a route's limits from a revision that's no longer the current one.
 10. Each new account, apart from the admin's, uses up one invitation that the admin made and that hadn't expired, and no invitation makes two.
+11. No section is planned at a speed at which it doesn't allow the load, or slower than it has to be.
+12. A plan agrees with the payload answer. At any speed up to `speed_kmh`, there's a payload of at least `load_kg` exactly when the plan is usable and that speed is at most `steady_speed_kmh`.
+13. A lighter load never lowers a planned speed, or makes a usable plan unusable.
 
 ## Other rules
-- A speed above a section's fastest band is `unusable`, limited by `speed`. The train isn't assumed to slow down for it.
+- In the payload answer and the limits sheet, a speed above a section's fastest band is `unusable`, limited by `speed`. Only a run plan slows the train for it.
 - The payload is what the track allows. A wagon type has no limit of its own, so that can be more than it's built for. The weight is taken to be spread evenly over the axles and the length.
+- A plan's `max_payload_kg` and `free_payload_kg` are also what the track allows, so they can be above the 1,000,000,000 that `load_kg` takes.
 - A track owner is a team that the admin approves. Every signed-in caller can read its routes.
 - Routes don't share sections, so track that two routes use has to be changed in both.
 - Section names are compared exactly, so "Bridge", "bridge" and "Bridge " are different sections.
@@ -26,10 +30,11 @@
 - A join is checked in this order: a body without a `name` and a `password`, or with a NUL in its code, gets 400; any other bad code gets 403; and only then are the name and the password judged. A refused join leaves its code good.
 - An invitation can't be listed or withdrawn. A repeat of `POST /invitations` with its idempotency key gets 409 `already_done`, since the code isn't stored.
 - Anyone may leave a team, except its last manager.
-- Accounts and teams are never deleted.
+- Accounts and teams are never deleted. The operator answers for whom they invite.
 - To someone outside a team, it's as if it didn't exist: a well-formed request under its path gets a 404.
 - While a track owner's approval is withdrawn, its routes are kept, but nobody can read, change or plan over them. A repeat of one of its own writes still gets the first reply.
 - An edit from a stale revision gets its 409 even if the change in between was to another section, or removed this one. Someone who may not change the route is refused for that first. Deleting a route needs no revision.
 - A stored section whose name doesn't fit in a path still counts in answers. To change its limits, its owner replaces the route, and has to rename it then.
 - When the server's memory is full, a write that adds data gets a 507, or a 503 if it's large. A track owner can still change a route's limits, unless that adds more than about 1 KB to the route. For the largest route, that takes a memory limit of 256 MB or more.
-- Reused answers are kept in memory, so one is also worked out again after a restart, or if the cache was full.
+- Reused answers and plans share one cache in memory, so one is also worked out again after a restart, or if the cache was full.
+- Reuse goes by a wagon type's figures, and not its id or name. So if an edit is undone, or two of a team's wagon types have the same figures, an answer or a plan can have the earlier `computed_at`.
