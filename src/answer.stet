@@ -31,7 +31,7 @@ pub spec fn Verdict.is_true_of(self, section: Section, wagon: Wagon, speed: Int)
   }
 }
 
-table cause(limit: Limit) -> Cause {
+pub table cause(limit: Limit) -> Cause {
   :axle_load  => :axle_load
   :metre_load => :metre_load
 }

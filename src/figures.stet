@@ -7,11 +7,15 @@ pub type Name = Text
 pub type SpeedKmh = Int where 1 <= it <= 1_000
 pub type LimitKg = Int where 0 <= it <= 1_000_000_000
 pub type TareKg = Int where 1 <= it <= 1_000_000_000
+pub type LoadKg = Int where 0 <= it <= 1_000_000_000
 pub type Axles = Int where 1 <= it <= 1_000
 pub type LengthMm = Int where 1 <= it <= 1_000_000
 
 // An empty wagon. Its length is over the buffers.
 pub data Wagon is Json { tare_kg: TareKg, axles: Axles, length_mm: LengthMm }
+
+// A train as it's planned: its wagons' figures, one wagon's load, and its top speed.
+pub data Train { wagon: Wagon, load_kg: LoadKg, top_kmh: SpeedKmh }
 
 // A speed band, which includes its top speed.
 pub data Band is Json { up_to_kmh: SpeedKmh, max_axle_kg: LimitKg }

@@ -58,6 +58,10 @@ pub type Allowance =
   | overweight(excess_kg: Int, limit: Limit)  // The tare alone is over the limit.
   | too_fast                                  // No band covers the speed.
 
+pub fn Allowance.payload_kg(self) -> Int? {
+  if self is :payload(kg, _) { kg } else { none }
+}
+
 // The most that the loaded wagon may weigh under the axle limit, or none if it's too fast.
 pub fn gross_by_axles(section: Section, wagon: Wagon, speed: SpeedKmh) -> Int? {
   (try section.axle_limit(speed)) * wagon.axles
