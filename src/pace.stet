@@ -16,6 +16,10 @@ pub data Overload { section: Text, limited_by: Cause, excess_kg: Int }
 
 pub type Pace = full_speed | slowed(Slowing) | overloaded(Overload)
 
+pub fn Pace.slowing(self) -> Slowing? {
+  if self is :slowed(slowed) { slowed } else { none }
+}
+
 // The lower of the train's top speed and the top of the section's fastest band.
 pub fn open_speed(section: Section, top_kmh: SpeedKmh) -> SpeedKmh {
   fastest = section.bands.max_by(band => band.up_to_kmh) else panic("a section has a band")
