@@ -10,6 +10,8 @@ import server/scenarios { TestClient, anonymous, as_user, kill, start, wait }
 import server/two_worlds
 import ./figures { Band, LimitKg, Name, Section, Wagon }
 import ./plain_answer { PlainAnswer }
+import ./plain_plan { PlainPlan, PlainSlowing }
+import ./valley
 
 fn with_server(scenario: fn()) {
   scenarios.run(main, settings: ["ADMIN_NAME=admin", "ADMIN_PASSWORD=admin password"], scenario)
@@ -594,6 +596,204 @@ test "a planner downloads a route's limits as CSV" with scenarios {
   })
 }
 
+fn Trip.run_path(self, page: Str, load_kg: Int, speed: Int = 100) -> Text {
+  "{@path(page, speed)}&load_kg={load_kg}"
+}
+
+data PlanReply is Json { plan: format.Flat<PlainPlan>, route_revision: Int, computed_at: Text }
+
+fn Trip.ask_plan(self, load_kg: Int, speed: Int = 100) -> PlanReply {
+  reply = @planners.manager.get(@run_path("run-plan", load_kg, speed))
+  expect reply.status() == 200 and not reply.body.contains("null")
+  json.decode_strict<PlanReply>(reply.body)
+}
+
+fn Trip.plan(self, load_kg: Int, speed: Int = 100) -> PlainPlan {
+  @ask_plan(load_kg, speed).plan.value
+}
+
+fn Trip.set_tare(self, tare_kg: Int) {
+  path = "{@planners.path}/wagon-types/{@wagon_type}"
+  expect @planners.manager.put(path, hopper(tare_kg)).status() == 200
+}
+
+fn for_speed(section: Str, speed_kmh: Int) -> PlainSlowing {
+  PlainSlowing { section, speed_kmh, limited_by: "speed", shed_kg: none }
+}
+
+fn for_axles(section: Str, speed_kmh: Int, shed_kg: Int?) -> PlainSlowing {
+  PlainSlowing { section, speed_kmh, limited_by: "axle_load", shed_kg }
+}
+
+fn usable(steady: Int, slowings: List<PlainSlowing>, max: Int, free: Int?) -> PlainPlan {
+  PlainPlan {
+    status: "usable",
+    steady_speed_kmh: steady,
+    slowings,
+    max_payload_kg: max,
+    free_payload_kg: free,
+  }
+}
+
+fn unusable_at_bridge(limited_by: Text, excess_kg: Int, max: Int?, free: Int?) -> PlainPlan {
+  PlainPlan {
+    status: "unusable",
+    weakest_section: "Bridge",
+    limited_by,
+    excess_kg,
+    max_payload_kg: max,
+    free_payload_kg: free,
+  }
+}
+
+test "a plan slows for the track and for the load, where the payload answer is unusable"
+    with scenarios {
+  with_server(() => {
+    trip = plan_trip(valley.sections)
+    (yard, bank) = (for_speed("Yard", 40), for_speed("Bank", 90))
+    expect trip.plan(50_000) == usable(steady: 40, [yard, bank], max: 67_856, free: 50_000)
+    expect trip.ask_plan(50_000).route_revision == 1
+    expect trip.plan(50_001).slowings == [yard, for_axles("Bridge", 80, 1), bank]
+    expect trip.plan(66_000).slowings
+      == [yard, for_axles("Bridge", 40, 4_000), for_axles("Bank", 60, 8_000)]
+
+    answer = trip.ask(100)
+    expect answer.text_at("status") == "unusable" and answer.text_at("limited_by") == "speed"
+    expect answer.text_at("weakest_section") == "Yard"
+  })
+}
+
+test "a slower train has fewer slowings, and a greater free payload" with scenarios {
+  with_server(() => {
+    trip = plan_trip(valley.sections)
+    slowings = [for_speed("Yard", 40), for_axles("Bank", 60, 2_000)]
+    expect trip.plan(60_000, speed: 70)
+      == usable(steady: 40, copy slowings[..], max: 67_856, free: 58_000)
+    expect trip.plan(66_000, speed: 30) == usable(steady: 30, [], max: 67_856, free: 67_856)
+  })
+}
+
+test "a load above the greatest is unusable at the section that it exceeds most" with scenarios {
+  with_server(() => {
+    trip = plan_trip(valley.sections)
+    expect trip.plan(67_856).status == "usable"
+    for (load_kg, excess_kg) in [(67_857, 1), (70_000, 2_144), (1_000_000_000, 999_932_144)] {
+      expect trip.plan(load_kg)
+        == unusable_at_bridge("metre_load", excess_kg, max: 67_856, free: 50_000)
+    }
+  })
+}
+
+test "a plan leaves out the figures that not even the empty wagon has" with scenarios {
+  with_server(() => {
+    hoppers = plan_trip(valley.sections)
+    trip = Trip { ..hoppers, wagon_type: hoppers.planners.add_wagon_type(hopper(76_000, "Crane")) }
+    expect trip.plan(0) == usable(
+      steady: 40,
+      [for_speed("Yard", 40), for_axles("Bridge", 80, none), for_speed("Bank", 90)],
+      max: 13_856,
+      free: none,
+    )
+
+    trip.set_tare(91_000)
+    expect trip.plan(500) == unusable_at_bridge("metre_load", 1_644, max: none, free: none)
+  })
+}
+
+test "a plan is reused until the route or the wagon type changes" with scenarios {
+  with_server(() => {
+    trip = plan_trip(valley.sections)
+    first = trip.ask_plan(66_000)
+    wait(48h)
+    expect trip.ask_plan(66_000) == first
+
+    theirs = Trip { ..trip, planners: trip.owner, wagon_type: trip.owner.add_wagon_type(hopper()) }
+    expect theirs.ask_plan(66_000).computed_at != first.computed_at
+
+    _ = trip.owner.set_limits(trip.route, revision: 1, one_band("Bridge", 20_000))
+    expect trip.plan(66_000) == unusable_at_bridge("axle_load", 8_000, max: 58_000, free: 58_000)
+    expect trip.ask_plan(66_000).route_revision == 2
+
+    trip.set_tare(14_000)
+    expect trip.plan(66_000) == usable(
+      steady: 40,
+      [for_speed("Yard", 40), for_speed("Bank", 90)],
+      max: 66_000,
+      free: 66_000,
+    )
+  })
+}
+
+test "plans that race with a lower limit leave no old plan behind" with scenarios {
+  with_server(() => {
+    trip = plan_trip([section("Bridge")])
+    speeds = simulate(only: [], () => tasks.map_index(3, i => {
+      if i == 0 {
+        expect trip.owner.set_limits(trip.route, revision: 1, section("Bridge", 18_000)).status()
+          == 200
+      }
+
+      reply = trip.ask_plan(58_000)
+      (reply.route_revision, reply.plan.value.steady_speed_kmh)
+    }))
+
+    expect speeds[0] is (2, some(80)) and speeds.all(it => it is (1, some(100)) | (2, some(80)))
+    expect trip.plan(58_000).steady_speed_kmh == 80
+  })
+}
+
+test "only a team's people and keys get its plans, and only over a published route" with scenarios {
+  with_server(() => {
+    trip = plan_trip(valley.sections)
+    (team, other) = (trip.planners, trip.owner)
+    path = trip.run_path("run-plan", 66_000)
+    expect team.add_key(team.manager).0.get(path).status() == 200
+    expect anonymous().get(path).status() == 401
+    expect other.manager.get(path).status() == 404
+    expect other.add_key(other.manager).0.get(path).status() == 404
+
+    expect admin().delete("/track-owners/{other.id}").status() == 204
+    expect team.manager.get(path).status() == 404
+  })
+}
+
+test "a plan's question is refused with the name of a missing or bad field" with scenarios {
+  with_server(() => {
+    trip = plan_trip(valley.sections)
+    path = trip.run_path("run-plan", 66_000)
+    for (field, good, bad_values) in [
+      ("load_kg", "66000", ["", "-1", "1.5", "1000000001"]),
+      ("speed_kmh", "100", ["", "0", "1.5", "1001"]),
+    ] {
+      for bad in bad_values {
+        reply = trip.planners.manager.get(path.replace("{field}={good}", "{field}={bad}"))
+        expect reply.status() == 400 and reply.text_at("field") == field
+      }
+    }
+
+    for field in ["route", "wagon_type", "speed_kmh", "load_kg"] {
+      reply = trip.planners.manager.get(path.replace("{field}=", "other="))
+      expect reply.status() == 400 and reply.text_at("field") == field
+    }
+  })
+}
+
+test "a plan over the longest route has a slowing for each section" with scenarios {
+  with_server(() => {
+    bands = List.filled_by(20, i => Band { up_to_kmh: 10 + 10 * i, max_axle_kg: 30_000 - 500 * i })
+    trip = plan_trip(List.filled_by(1_000, i => Section {
+      name: "S{i}",
+      bands,
+      max_kg_per_metre: 8_000,
+    }))
+
+    slowings = List.filled_by(1_000, i => for_axles("S{i}", 110, 2_000))
+    for speed in [200, 1_000] {
+      expect trip.plan(78_000, speed) == usable(steady: 110, slowings, max: 90_320, free: 60_000)
+    }
+  })
+}
+
 // The figures below are tiny, so that the plain answer can count kilograms. There are few of them,
 // so that sections often tie, and an edit often brings back figures that were asked about before.
 table Level | tare_kg: Int | axles: Int | length_mm: Int | axle_kg: Int | metre_kg: Int | kmh: Int {
@@ -1072,6 +1272,7 @@ fn set_up_customer(name: Str) -> Customer {
   _ = team.set_limits(route, revision: 1, section("Bridge", 18_000))
   trip = Trip { owner: team, planners: team, route, wagon_type }
   for page in ["payload", "limits.csv"] { _ = member.get(trip.path(page, 100)) }
+  _ = member.get(trip.run_path("run-plan", 55_000))
   Customer {
     people: [team.manager, member, tool],
     staff: [admin()],
@@ -1099,6 +1300,7 @@ test "each route keeps customers apart" with scenarios {
     :shared_reply("GET /track-owners"),
     :shared_input("GET /teams/:team/payload", "route"),
     :shared_input("GET /teams/:team/limits.csv", "route"),
+    :shared_input("GET /teams/:team/run-plan", "route"),
     :shared_reply("GET /routes"),
     :shared("/routes/:id"),  // Routes are published to everyone who signs in.
   ])

@@ -10,13 +10,15 @@ import server/sheets
 import server/verbs { Verbs }
 import ./access
 import ./answer { Answer }
-import ./figures { SpeedKmh, Wagon }
+import ./figures { LoadKg, SpeedKmh, Train, Wagon }
 import ./limits_sheet
+import ./run_plan { Plan }
 import ./state { database, Route, State }
 
 pub fn add_key_routes(edit router: http.Router<Text>) {
   router.read("GET /teams/:team/payload", show_payload)
   router.read("GET /teams/:team/limits.csv", download_limits)
+  router.read("GET /teams/:team/run-plan", show_plan)
 }
 
 // What a planner picks: a route and a wagon type, by their ids, and a running speed.
@@ -151,4 +153,31 @@ fn download_limits(caller: SignedIn<Text>, team: Str, choice: Choice) -> Respons
   chosen = choice.look_up(database.state(), database.members(), caller, team)
   sheet = limits_sheet.write(chosen.route.sections, chosen.wagon, choice.speed_kmh)
   sheets.download("limits.csv", sheet)
+}
+
+// What a planner picks for a run plan. The choice's speed is then the train's top speed.
+data RunChoice is http.Query { choice: format.Flat<Choice>, load_kg: LoadKg }
+
+fn RunChoice.train(self, wagon: Wagon) -> Train {
+  Train { wagon, load_kg: @load_kg, top_kmh: @choice.value.speed_kmh }
+}
+
+// A plan depends on all that an answer does, and on the load.
+data PlanQuestion is Json { question: Question, load_kg: LoadKg }
+
+fn PlanQuestion.new(team: Str, run: RunChoice, chosen: Chosen) -> PlanQuestion {
+  PlanQuestion { question: Question(team, run.choice.value, chosen), load_kg: run.load_kg }
+}
+
+data DatedPlan is Json { plan: format.Flat<Plan>, route_revision: Int, computed_at: Moment }
+
+fn show_plan(caller: SignedIn<Text>, team: Str, run: RunChoice) -> DatedPlan {
+  chosen = run.choice.value.look_up(database.state(), database.members(), caller, team)
+  cached.any_answer("run_plans", forever, PlanQuestion(team, run, chosen), () => {
+    DatedPlan {
+      plan: format.Flat(run_plan.over(chosen.route.sections, run.train(chosen.wagon))),
+      route_revision: chosen.route.revision,
+      computed_at: Clock.now(),
+    }
+  })
 }

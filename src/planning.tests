@@ -14,3 +14,13 @@ test "an answer comes back from JSON as it was" (
 
   expect json.decode<DatedAnswer>(json.encode(dated)) == dated
 }
+
+test "a plan comes back from JSON as it was" (sections: Sections, train: Train) {
+  dated = DatedPlan {
+    plan: format.Flat(run_plan.over(sections, train)),
+    route_revision: 1,
+    computed_at: Moment.epoch(),
+  }
+
+  expect json.decode<DatedPlan>(json.encode(dated)) == dated
+}

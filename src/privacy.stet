@@ -27,7 +27,7 @@ fn HiddenEdit.applied_to(self, state: State) -> State {
 type Outcome =
   | listed(Page<WagonTypeResponse>)
   | shown(WagonTypeResponse)
-  | planned(Chosen)  // The payload and the CSV are both made from this.
+  | planned(Chosen)  // The payload, the run plan and their sheets are all made from this.
   | deleted
   | refused(error.Error)
 
