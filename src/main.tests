@@ -742,11 +742,28 @@ test "plans that race with a lower limit leave no old plan behind" with scenario
   })
 }
 
+test "a plan's sheet has a row for every section, even if the plan is unusable" with scenarios {
+  with_server(() => {
+    trip = plan_trip(valley.sections)
+    sheet = trip.planners.manager.get(trip.run_path("run-plan.csv", 67_900))
+    expect sheet.header("content-type") == "text/csv; charset=utf-8"
+    expect sheet.header("content-disposition").starts_with(`attachment; filename="run-plan.csv"`)
+    expect sheet.body.starts_with("\u{feff}")  // `lines` leaves this mark out.
+    expect sheet.body.lines() == [
+      "section,status,speed_kmh,limited_by,shed_kg,excess_kg",
+      "Yard,usable,40,speed,,",
+      "Plain,usable,100,,,",
+      "Bridge,unusable,,metre_load,,44",
+      "Bank,usable,60,axle_load,9900,",
+    ]
+  })
+}
+
 test "only a team's people and keys get its plans, and only over a published route" with scenarios {
   with_server(() => {
     trip = plan_trip(valley.sections)
     (team, other) = (trip.planners, trip.owner)
-    path = trip.run_path("run-plan", 66_000)
+    path = trip.run_path(each("run-plan", "run-plan.csv"), 66_000)
     expect team.add_key(team.manager).0.get(path).status() == 200
     expect anonymous().get(path).status() == 401
     expect other.manager.get(path).status() == 404
@@ -760,7 +777,7 @@ test "only a team's people and keys get its plans, and only over a published rou
 test "a plan's question is refused with the name of a missing or bad field" with scenarios {
   with_server(() => {
     trip = plan_trip(valley.sections)
-    path = trip.run_path("run-plan", 66_000)
+    path = trip.run_path(each("run-plan", "run-plan.csv"), 66_000)
     for (field, good, bad_values) in [
       ("load_kg", "66000", ["", "-1", "1.5", "1000000001"]),
       ("speed_kmh", "100", ["", "0", "1.5", "1001"]),
@@ -1272,7 +1289,7 @@ fn set_up_customer(name: Str) -> Customer {
   _ = team.set_limits(route, revision: 1, section("Bridge", 18_000))
   trip = Trip { owner: team, planners: team, route, wagon_type }
   for page in ["payload", "limits.csv"] { _ = member.get(trip.path(page, 100)) }
-  _ = member.get(trip.run_path("run-plan", 55_000))
+  for page in ["run-plan", "run-plan.csv"] { _ = member.get(trip.run_path(page, 55_000)) }
   Customer {
     people: [team.manager, member, tool],
     staff: [admin()],
@@ -1301,6 +1318,7 @@ test "each route keeps customers apart" with scenarios {
     :shared_input("GET /teams/:team/payload", "route"),
     :shared_input("GET /teams/:team/limits.csv", "route"),
     :shared_input("GET /teams/:team/run-plan", "route"),
+    :shared_input("GET /teams/:team/run-plan.csv", "route"),
     :shared_reply("GET /routes"),
     :shared("/routes/:id"),  // Routes are published to everyone who signs in.
   ])

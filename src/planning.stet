@@ -12,6 +12,7 @@ import ./access
 import ./answer { Answer }
 import ./figures { LoadKg, SpeedKmh, Train, Wagon }
 import ./limits_sheet
+import ./plan_sheet
 import ./run_plan { Plan }
 import ./state { database, Route, State }
 
@@ -19,6 +20,7 @@ pub fn add_key_routes(edit router: http.Router<Text>) {
   router.read("GET /teams/:team/payload", show_payload)
   router.read("GET /teams/:team/limits.csv", download_limits)
   router.read("GET /teams/:team/run-plan", show_plan)
+  router.read("GET /teams/:team/run-plan.csv", download_plan)
 }
 
 // What a planner picks: a route and a wagon type, by their ids, and a running speed.
@@ -180,4 +182,10 @@ fn show_plan(caller: SignedIn<Text>, team: Str, run: RunChoice) -> DatedPlan {
       computed_at: Clock.now(),
     }
   })
+}
+
+fn download_plan(caller: SignedIn<Text>, team: Str, run: RunChoice) -> Response {
+  chosen = run.choice.value.look_up(database.state(), database.members(), caller, team)
+  sheet = plan_sheet.write(chosen.route.sections, run.train(chosen.wagon))
+  sheets.download("run-plan.csv", sheet)
 }
