@@ -8,9 +8,9 @@ import server/access_test { Customer }
 import server/request_search
 import server/scenarios { TestClient, anonymous, as_user, kill, start, wait }
 import server/two_worlds
-import ./figures { Band, LimitKg, Name, Section, Wagon }
+import ./figures { Band, LimitKg, Name, Section, Train, Wagon }
 import ./plain_answer { PlainAnswer }
-import ./plain_plan { PlainPlan, PlainSlowing }
+import ./plain_plan { PlainPlan, PlainRow, PlainSlowing }
 import ./valley
 
 fn with_server(scenario: fn()) {
@@ -880,13 +880,14 @@ data ModelRoute { id: Text, revision: Int = 1, tracks: Tracks }
 data ModelWagon { id: Text, wagon: Wagon }
 
 // What the server should hold: two routes and two wagon types. `replies` has the answers that it
-// should reuse, by route, wagon type and speed.
+// should reuse, by route, wagon type and speed, and `plans` has the plans, by their load too.
 data Model {
   owner: Crew,
   planners: Crew,
   routes: List<ModelRoute>,
   wagons: List<ModelWagon>,
   replies: Map<(Slot, Slot, Int), Text> = Map(),
+  plans: Map<(Slot, Slot, Int, Int), PlanReply> = Map(),
 }
 
 fn Crew.add_model_route(self, tracks: Tracks) -> ModelRoute {
@@ -970,13 +971,18 @@ fn Model.apply(edit self, step: Step) {
     }
   }
 
-  @replies.retain(((route, wagon, _), _) => match step {
+  @replies.retain(((route, wagon, _), _) => step.keeps_replies(route, wagon))
+  @plans.retain(((route, wagon, _, _), _) => step.keeps_replies(route, wagon))
+}
+
+fn Step.keeps_replies(self, route: Slot, wagon: Slot) -> Bool {
+  match self {
     :edit_section(slot, _, _) | :replace_route(slot, _) | :swap_route_for_new(slot, _) =>
       route != slot
     :edit_wagon(slot, _) | :swap_wagon_for_new(slot, _) => wagon != slot
     :send_stale_edits(_, _) => true
     :restart => false
-  })
+  }
 }
 
 data PayloadReply is Json {
@@ -1006,12 +1012,28 @@ fn Model.check_question(edit self, route: Slot, wagon: Slot, speed: Int) {
   })
 }
 
+fn Model.check_plan(edit self, route: Slot, wagon: Slot, speed: Int, load_kg: Int) {
+  (trip, sections) = (@trip(route, wagon), sections_of(@routes[route].tracks))
+  train = Train { wagon: @wagons[wagon].wagon, load_kg, top_kmh: speed }
+
+  reply = trip.ask_plan(load_kg, speed)
+  expect reply.plan.value == plain_plan.over(sections, train)
+  expect reply.route_revision == @routes[route].revision
+  expect reply == @plans.get_or_insert((route, wagon, speed, load_kg), reply)
+
+  sheet = @planners.manager.get(trip.run_path("run-plan.csv", load_kg, speed)).body
+  expect csv.decode<PlainRow>(sheet, ',') == sections.map(section => plain_plan.row(section, train))
+}
+
 // Asks every question, so that each has an answer that the next step could leave stale.
 fn Model.check(edit self) {
   wait(1s)  // An answer that's worked out again then has a later `computed_at`.
   for route in 0..2 {
     for wagon in 0..2 {
       for speed in [60, 61, 101] { @check_question(route, wagon, speed) }
+      for (speed, load_kg) in [(60, 11), (101, 11), (101, 0)] {
+        @check_plan(route, wagon, speed, load_kg)
+      }
     }
   }
 }
