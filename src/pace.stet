@@ -60,6 +60,11 @@ pub spec fn Overload.is_true_of(self, section: Section, train: Train) -> Bool {
 }
 
 pub fn Pace.slowing(self) -> Slowing? {
+  claim match result {
+    some(slowed) => self == :slowed(slowed)
+    none => self is not :slowed(_)
+  }
+
   if self is :slowed(slowed) { slowed } else { none }
 }
 
