@@ -158,9 +158,12 @@ fn download_limits(caller: SignedIn<Text>, team: Str, choice: Choice) -> Respons
 }
 
 // What a planner picks for a run plan. The choice's speed is then the train's top speed.
-data RunChoice is http.Query { choice: format.Flat<Choice>, load_kg: LoadKg }
+pub data RunChoice is http.Query { choice: format.Flat<Choice>, load_kg: LoadKg }
 
 fn RunChoice.train(self, wagon: Wagon) -> Train {
+  claim result.wagon == wagon and result.load_kg == @load_kg
+  claim result.top_kmh == @choice.value.speed_kmh
+
   Train { wagon, load_kg: @load_kg, top_kmh: @choice.value.speed_kmh }
 }
 
@@ -171,11 +174,50 @@ fn PlanQuestion.new(team: Str, run: RunChoice, chosen: Chosen) -> PlanQuestion {
   PlanQuestion { question: Question(team, run.choice.value, chosen), load_kg: run.load_kg }
 }
 
+// Like `reuse_is_exact`, this shows that a plan is only reused for the same team, sections and
+// train.
+pub proof fn plan_reuse_is_exact(
+  first_team: Text,
+  first_run: RunChoice,
+  first: Chosen,
+  team: Text,
+  run: RunChoice,
+  chosen: Chosen,
+) {
+  require first_run.choice.value.route != run.choice.value.route
+    or chosen.route.follows(first.route)
+    or first.route.follows(chosen.route)
+
+  spec (a, b) = (PlanQuestion(first_team, first_run, first), PlanQuestion(team, run, chosen))
+  claim if json.encode(a) == json.encode(b) {
+    json.try_decode<PlanQuestion>(json.encode(a)) == a
+      and first_team == team
+      and first.route == chosen.route
+      and first_run.train(first.wagon) == run.train(chosen.wagon)
+  }
+}
+
 data DatedPlan is Json { plan: format.Flat<Plan>, route_revision: Int, computed_at: Moment }
 
 fn show_plan(caller: SignedIn<Text>, team: Str, run: RunChoice) -> DatedPlan {
+  // The cache is asked the question that the caller asked, and the reply is what it returns.
+  claim before cached.any_answer<PlanQuestion, DatedPlan>(_, _, question, _) {
+    has_looked_up(caller, team, run.choice.value)
+      and last Choice.look_up returned found
+      and question == PlanQuestion(team, run, found)
+  }
+
+  claim if succeeds {
+    last cached.any_answer<PlanQuestion, DatedPlan>(_, _, _, _) returned reply and result == reply
+  }
+
   chosen = run.choice.value.look_up(database.state(), database.members(), caller, team)
   cached.any_answer("run_plans", forever, PlanQuestion(team, run, chosen), () => {
+    // What the cache keeps for that question is its plan.
+    claim succeeds
+      and result.plan.value == run_plan.over(chosen.route.sections, run.train(chosen.wagon))
+      and result.route_revision == chosen.route.revision
+
     DatedPlan {
       plan: format.Flat(run_plan.over(chosen.route.sections, run.train(chosen.wagon))),
       route_revision: chosen.route.revision,
@@ -185,6 +227,14 @@ fn show_plan(caller: SignedIn<Text>, team: Str, run: RunChoice) -> DatedPlan {
 }
 
 fn download_plan(caller: SignedIn<Text>, team: Str, run: RunChoice) -> Response {
+  // The sheet is for the route, the wagon type, the speed and the load that the caller asked about.
+  claim before plan_sheet.write(sections, train) {
+    has_looked_up(caller, team, run.choice.value)
+      and last Choice.look_up returned found
+      and sections == found.route.sections[..]
+      and train == run.train(found.wagon)
+  }
+
   chosen = run.choice.value.look_up(database.state(), database.members(), caller, team)
   sheet = plan_sheet.write(chosen.route.sections, run.train(chosen.wagon))
   sheets.download("run-plan.csv", sheet)
