@@ -1,6 +1,6 @@
 # Route Payload Answers
 
-An HTTP service that tells rail freight planners the heaviest load a wagon type can carry over a route at a chosen speed, and which section sets that limit. Weights are whole kilograms, lengths millimetres and speeds km/h. [NOTES.md](NOTES.md) has the open questions and the rules.
+An HTTP service that tells rail freight planners the heaviest load a wagon type can carry over a route at a chosen speed, and which section sets that limit. For a given load, it plans how fast each section may be run. Weights are whole kilograms, lengths millimetres and speeds km/h. [NOTES.md](NOTES.md) has the open questions and the rules.
 
 ## Run it
 ```sh
@@ -25,6 +25,32 @@ api "/teams/$team/payload?route=$route&wagon_type=$wagon&speed_kmh=100"
 # {"status":"usable","payload_kg":58000,"limited_by":"axle_load","weakest_section":"Bridge","route_revision":1,"computed_at":"…"}
 ```
 `limited_by` is `axle_load`, `metre_load` or `speed`, and is `axle_load` if the two limits tie. An `unusable` answer has no `payload_kg`. If the tare is too heavy, it has `excess_kg` and names the section that's exceeded most, even if another has no band for the speed. A reused answer keeps its `computed_at`. Payloads are rounded down, and of equally weak sections the first is named.
+
+## Plan a run
+A plan starts from one wagon's load and the train's top speed, and says where the train has to slow. **It gives each section's limit, and leaves braking distances and the train's length to the driver.**
+```sh
+run="route=$route&wagon_type=$wagon&speed_kmh=100&load_kg=66000"
+api "/teams/$team/run-plan?$run"
+# {"status":"usable","max_payload_kg":66000,"free_payload_kg":58000,"route_revision":1,"computed_at":"…","steady_speed_kmh":80,
+#  "slowings":[{"section":"Bridge","speed_kmh":80,"limited_by":"axle_load","shed_kg":8000}]}
+
+api "/teams/$team/run-plan.csv?$run"
+# section,status,speed_kmh,limited_by,shed_kg,excess_kg
+# Plain,usable,100,,,
+# Bridge,usable,80,axle_load,8000,
+```
+A section's *planned speed* is the highest, up to `speed_kmh`, at which it allows the load. Its *open speed* is the lower of `speed_kmh` and the top of its fastest band. The plan is `usable` if every section has a planned speed.
+
+| Field | When | What it is |
+|-|-|-|
+| `steady_speed_kmh` | `usable` | The lowest planned speed |
+| `slowings` | `usable` | Each section planned below `speed_kmh`, in route order. Its `limited_by` is `axle_load` if it's below its open speed, and otherwise `speed` |
+| `shed_kg` | In an `axle_load` slowing, if the empty wagon could go faster | The least to take off the load to run that section any faster |
+| `weakest_section`, `excess_kg`, `limited_by` | `unusable` | The section that the loaded wagon exceeds most at its slowest band (the first of equals), by how much, and which limit (`axle_load` on a tie) |
+| `max_payload_kg` | If any load qualifies | The greatest load whose plan is usable |
+| `free_payload_kg` | If any load qualifies | The greatest load that every section allows at its open speed |
+
+A plan is reused as an answer is. The sheet has a row for every section, even if the plan is unusable, and a section without a planned speed has its own `limited_by` and `excess_kg` there.
 
 ## Bring a new person in
 The admin makes an invitation, and passes its code on. It works once, for whoever has it, until its `expires_at`. A join without a good code gets 403 `not_invited`.
@@ -59,6 +85,8 @@ Send a session's token or a team's key as a bearer token. A key works only where
 | `POST /teams/:team/wagon-types`, `PUT`, `DELETE …/:id` | the team | `name`, `tare_kg`, `axles`, `length_mm` |
 | `GET /teams/:team/payload` | the team, or its key | `route`, `wagon_type`, `speed_kmh` |
 | `GET /teams/:team/limits.csv` | the team, or its key | The same. It has a row for each section |
+| `GET /teams/:team/run-plan` | the team, or its key | `route`, `wagon_type`, `speed_kmh`, and `load_kg`, from 0 to 1,000,000,000 |
+| `GET /teams/:team/run-plan.csv` | the team, or its key | The same. It has a row for each section |
 | `GET /healthz` | anyone | |
 
 A list, except of keys, takes `limit`, and `from`, which is the last page's `next`. A route has up to 1,000 sections with different names, and a section up to 20 bands. A section's name has to fit in a path, so it can't have an ASCII control character such as a tab, or a part that's only `.` or `..` when it's split at `/`, `\` and `;`. Nor can it be just U+FFFD. A band includes its top speed, and can't be stricter than a faster one. A team has up to 1,000 people, routes and wagon types, and 100 keys. An account founds up to 20 teams.
@@ -75,16 +103,25 @@ The proofs trust Stet's libraries, including the store, the cache, the router an
 - Otherwise it's only `unusable` if the named section has no band for the speed, and is then limited by `speed`.
 - Of equally weak sections, the first is named.
 
+### The plan
+**Proved,** for any sections, wagon, load and top speed (src/pace.stet, src/run_plan.stet):
+- Each section allows the load at its planned speed and at every lower one, and at no higher one up to `speed_kmh`. It only has no planned speed if none of those speeds would do.
+- The plan is usable exactly when every section has a planned speed. Each field is what the table in "Plan a run" says, and is there exactly when it says. Neither payload is ever negative.
+- At any speed up to `speed_kmh`, the payload answer is at least the load exactly when the plan is usable and that speed is at most `steady_speed_kmh`.
+- A lighter load never lowers a planned speed, or makes a usable plan unusable.
+
 ### Replies and their reuse
 **Proved** (src/planning.stet, src/state.stet):
 - A question is looked up in the stored data as that request read it. What's found is the route and the team's wagon type that were asked for, and never a route whose owner's approval is withdrawn. The look-up never refuses one of the team's people whose choice exists and is published.
-- The reply is what the cache returns for that question, and what's put in the cache is the answer above.
-- Two questions only share a cache entry if they have the same team, sections, wagon figures and speed. That rests on a route getting a higher revision whenever it changes, which is proved, and on a deleted route's id never coming back, which is only tested.
+- The reply is what the cache returns for that question, and what's put in the cache is the answer or the plan above.
+- Two questions only share a cache entry if they have the same team, sections, wagon figures and speed, and for a plan, the same load. That rests on a route getting a higher revision whenever it changes, which is proved, and on a deleted route's id never coming back, which is only tested.
 
-**Only tested:** that an edit saves the figures that were sent, that the cache does reuse an answer and gives it back unchanged, and the reply's JSON. The whole server is compared with a plain model over drawn sequences of edits and restarts, and edits are also tried in races and crashes.
+**Only tested:** that an edit saves the figures that were sent, that the cache does reuse an answer or a plan, keeps the two kinds apart and gives each back unchanged, and the reply's JSON. The whole server is compared with a plain model over drawn sequences of edits and restarts, and edits are also tried in races and crashes.
 
-### The CSV
-**Proved** of its rows (src/limits_sheet.stet): they're made from the route, wagon type and speed that were asked for. Each section has one, in order, with that section's own figures and verdict. Just one is marked weakest, and it has the answer's section, status, payload and `limited_by`. No row allows less than the answer's payload.
+### The sheets
+**Proved** of the limits sheet's rows (src/limits_sheet.stet): they're made from the route, wagon type and speed that were asked for. Each section has one, in order, with that section's own figures and verdict. Just one is marked weakest, and it has the answer's section, status, payload and `limited_by`. No row allows less than the answer's payload.
+
+**Proved** of the plan's rows (src/plan_sheet.stet): they're made from the route, wagon type, speed and load that were asked for. Each section has one, in order, with its planned speed and any slowing's figures, or else its own `limited_by` and `excess_kg`. The other cells are empty.
 
 **Only tested:** writing those rows as text, and sending it.
 
@@ -112,7 +149,7 @@ The proofs trust Stet's libraries, including the store, the cache, the router an
 ### Other teams' wagon types
 **Proved** (src/access.stet, src/privacy.stet):
 - A wagon type is only read from the store for one of its team's people or keys.
-- For anyone else, adding, changing or deleting it makes no difference to the reply or the refusal when they show, add, replace or delete a wagon type, nor to the figures or the refusal that their payload or CSV is made from.
+- For anyone else, adding, changing or deleting it makes no difference to the reply or the refusal when they show, add, replace or delete a wagon type, nor to the figures or the refusal that their payload, plan or sheet is made from.
 - Nor does it change their refusal when they list the wagon types of a team that they're outside. Each item in a team's list is that team's own.
 
 Those proofs are of the functions that the handlers call, and trust the handlers to pass the real caller. They say nothing of timing, or of the cache's room: all teams share that, so a new `computed_at` can show that the server has been busy.
