@@ -1,11 +1,11 @@
 # Notes
 
 ## Open questions about the spec
-None.
+- **Is it right that `stepped_payload_kg` is never rounded up?** The ticket on loaders' steps asks for the nearest multiple of `step_kg`. But `payload_kg` is already the most that the weakest section allows, so a higher figure on a loading order overloads it and breaks rule 1. For a payload of 58,300 in steps of 500, the nearest is 58,500, which is 200 kg too much. So where the nearest multiple is above the payload, the answer has the one below, here 58,000. Everywhere else, including all of the ticket's cases, that is the nearest. Rounding up would need the owner to change rule 1 and SPEC.md.
 
 ## Rules that must always hold
-1. The payload never exceeds what any section allows at the chosen speed.
-2. The section named as weakest allows exactly that payload.
+1. The payload, exact or in steps, never exceeds what any section allows at the chosen speed.
+2. The section named as weakest allows exactly `payload_kg`.
 3. Lowering the speed never lowers the payload, or makes a usable route unusable.
 4. If the tare alone exceeds a section's limit, the payload answer is `unusable` and names such a section. A payload is never negative.
 5. Once a section or a wagon type has changed, nobody gets an answer or a plan from its old figures.
@@ -17,11 +17,14 @@ None.
 11. No section is planned at a speed at which it doesn't allow the load, or slower than it has to be.
 12. A plan agrees with the payload answer. At any speed up to `speed_kmh`, there's a payload of at least `load_kg` exactly when the plan is usable and that speed is at most `steady_speed_kmh`.
 13. A lighter load never lowers a planned speed, or makes a usable plan unusable.
+14. `stepped_payload_kg` is always a whole number of steps, is never negative, and is less than one step from `payload_kg`.
+15. A step changes nothing else in the answer, not even `computed_at`.
 
 ## Other rules
 - In the payload answer and the limits sheet, a speed above a section's fastest band is `unusable`, limited by `speed`. Only a run plan slows the train for it.
 - The payload is what the track allows. A wagon type has no limit of its own, so that can be more than it's built for. The weight is taken to be spread evenly over the axles and the length.
 - A plan's `max_payload_kg` and `free_payload_kg` are also what the track allows, so they can be above the 1,000,000,000 that `load_kg` takes.
+- An empty `step_kg=` gets a 400, like any other bad step, and isn't taken to mean no step.
 - A track owner is a team that the admin approves. Every signed-in caller can read its routes.
 - Routes don't share sections, so track that two routes use has to be changed in both.
 - Section names are compared exactly, so "Bridge", "bridge" and "Bridge " are different sections.
