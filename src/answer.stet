@@ -1,7 +1,7 @@
 // A payload as planners are told it.
 import format
 import json { Json }
-import ./figures { Section, SpeedKmh, Wagon }
+import ./figures { Section, SpeedKmh, StepKg, Wagon }
 import ./payload { Allowance, Limit }
 
 pub type Status = usable | unusable
@@ -71,4 +71,11 @@ pub fn over(sections: [Section], wagon: Wagon, speed: SpeedKmh) -> Answer {
     verdict: format.Flat(verdict(weakest.allowance)),
     weakest_section: sections[weakest.index].name,
   }
+}
+
+// The payload in a loader's steps, or none if there's no payload. It's rounded down even if the
+// multiple above is nearer, since one kilogram more would overload the weakest section.
+pub fn Answer.stepped_payload_kg(self, step_kg: StepKg) -> Int? {
+  payload_kg = try @verdict.value.payload_kg
+  payload_kg / step_kg * step_kg
 }

@@ -8,6 +8,7 @@ pub type SpeedKmh = Int where 1 <= it <= 1_000
 pub type LimitKg = Int where 0 <= it <= 1_000_000_000
 pub type TareKg = Int where 1 <= it <= 1_000_000_000
 pub type LoadKg = Int where 0 <= it <= 1_000_000_000
+pub type StepKg = Int where 1 <= it <= 1_000_000_000
 pub type Axles = Int where 1 <= it <= 1_000
 pub type LengthMm = Int where 1 <= it <= 1_000_000
 
