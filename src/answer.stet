@@ -73,9 +73,9 @@ pub fn over(sections: [Section], wagon: Wagon, speed: SpeedKmh) -> Answer {
   }
 }
 
-// The payload in a loader's steps, or none if there's no payload. It's rounded down even if the
+// The payload in a loader's steps, if there's a payload and a step. It's rounded down even if the
 // multiple above is nearer, since one kilogram more would overload the weakest section.
-pub fn Answer.stepped_payload_kg(self, step_kg: StepKg) -> Int? {
+pub fn Answer.stepped_payload_kg(self, step_kg: StepKg?) -> Int? {
   payload_kg = try @verdict.value.payload_kg
-  payload_kg / step_kg * step_kg
+  payload_kg - payload_kg % (try step_kg)
 }

@@ -10,7 +10,7 @@ import server/sheets
 import server/verbs { Verbs }
 import ./access
 import ./answer { Answer }
-import ./figures { LoadKg, SpeedKmh, Train, Wagon }
+import ./figures { LoadKg, SpeedKmh, StepKg, Train, Wagon }
 import ./limits_sheet
 import ./plan_sheet
 import ./run_plan { Plan }
@@ -115,8 +115,20 @@ spec fn has_looked_up(caller: SignedIn<Text>, team: Str, choice: Choice) -> Bool
     and identical(saved.value, searched)
 }
 
-fn show_payload(caller: SignedIn<Text>, team: Str, choice: Choice) -> DatedAnswer {
-  // The cache is asked the question that the caller asked, and the reply is what it returns.
+// How much a loader weighs out at a time. It's no part of the question, so all steps share one
+// cached answer.
+data Loader { step_kg: StepKg? }
+Loader is http.Query { null_is_none = false }  // So an empty step is refused.
+
+data SteppedAnswer is Json { dated: format.Flat<DatedAnswer>, stepped_payload_kg: Int? }
+
+fn show_payload(
+  caller: SignedIn<Text>,
+  team: Str,
+  choice: Choice,
+  loader: Loader,
+) -> SteppedAnswer {
+  // The cache is asked the question that the caller asked, and the reply has what it returns.
   claim before cached.any_answer<Question, DatedAnswer>(_, _, question, _) {
     has_looked_up(caller, team, choice)
       and last Choice.look_up returned found
@@ -124,11 +136,12 @@ fn show_payload(caller: SignedIn<Text>, team: Str, choice: Choice) -> DatedAnswe
   }
 
   claim if succeeds {
-    last cached.any_answer<Question, DatedAnswer>(_, _, _, _) returned reply and result == reply
+    last cached.any_answer<Question, DatedAnswer>(_, _, _, _) returned reply
+      and result.dated.value == reply
   }
 
   chosen = choice.look_up(database.state(), database.members(), caller, team)
-  cached.any_answer("payloads", forever, Question(team, choice, chosen), () => {
+  dated = cached.any_answer("payloads", forever, Question(team, choice, chosen), () => {
     // What the cache keeps for that question is its answer.
     claim succeeds
       and result.answer.value == answer.over(chosen.route.sections, chosen.wagon, choice.speed_kmh)
@@ -140,6 +153,9 @@ fn show_payload(caller: SignedIn<Text>, team: Str, choice: Choice) -> DatedAnswe
       computed_at: Clock.now(),
     }
   })
+
+  stepped_payload_kg = dated.answer.value.stepped_payload_kg(loader.step_kg)
+  SteppedAnswer { dated: format.Flat(dated), stepped_payload_kg }
 }
 
 fn download_limits(caller: SignedIn<Text>, team: Str, choice: Choice) -> Response {
