@@ -1138,6 +1138,7 @@ data PayloadReply is Json {
   answer: format.Flat<PlainAnswer>,
   route_revision: Int,
   computed_at: Text,
+  stepped_payload_kg: Int?,
 }
 
 data SheetRow is csv.Csv { section: Text, max_axle_kg: Int?, payload_kg: Int?, is_weakest: Bool }
@@ -1151,6 +1152,11 @@ fn Model.check_question(edit self, route: Slot, wagon: Slot, speed: Int) {
   reply = json.decode<PayloadReply>(body)
   expect reply.answer.value == expected and reply.route_revision == @routes[route].revision
   expect body == @replies.get_or_insert((route, wagon, speed), body)
+  expect reply.stepped_payload_kg is none
+
+  stepped_payload_kg = plain_answer.in_steps(sections, figures, speed, step_kg: 4)
+  expect json.decode<PayloadReply>(trip.ask_in_steps(4, speed).body)
+    == PayloadReply { ..reply, stepped_payload_kg }
 
   sheet = @planners.manager.get(trip.path("limits.csv", speed)).body
   expect csv.decode<SheetRow>(sheet, ',') == sections.map(section => SheetRow {

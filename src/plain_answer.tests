@@ -59,3 +59,16 @@ pub fn over(sections: [Section], wagon: Wagon, speed: Int) -> PlainAnswer {
     weakest_section,
   }
 }
+
+// Loads one step after another, until the next would overload a section. That's the nearest
+// multiple of those that the route allows.
+pub fn in_steps(sections: [Section], wagon: Wagon, speed: Int, step_kg: Int) -> Int? {
+  if over(sections, wagon, speed).status != "usable" { return none }
+
+  var load_kg = 0
+  while first_overloaded(sections, wagon, speed, wagon.tare_kg + load_kg + step_kg) is none {
+    load_kg += step_kg
+  }
+
+  load_kg
+}

@@ -28,6 +28,9 @@ with server():
     answer = call(200, "GET", f"{team}/payload?{choice}", key)
     assert answer["payload_kg"] == (BILLION - 19) * 1000 - BILLION, answer
     assert call(200, "GET", f"{team}/payload?{choice}", key) == answer
+    for step, stepped in [(1, answer["payload_kg"]), (BILLION, 998 * BILLION)]:
+        reply = call(200, "GET", f"{team}/payload?{choice}&step_kg={step}", key)
+        assert reply == answer | {"stepped_payload_kg": stepped}, reply
 
     # On one axle, this load makes a slowing of every section, which is the largest plan.
     light = wagon | {"tare_kg": 1, "axles": 1}
