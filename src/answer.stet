@@ -79,3 +79,49 @@ pub fn Answer.stepped_payload_kg(self, step_kg: StepKg?) -> Int? {
   payload_kg = try @verdict.value.payload_kg
   payload_kg - payload_kg % (try step_kg)
 }
+
+// A usable answer has a stepped payload, which is a whole number of steps, is never negative, and
+// is less than one step below the payload. An unusable answer has none.
+pub proof fn steps_are_whole(sections: [Section], wagon: Wagon, speed: SpeedKmh, step_kg: StepKg) {
+  require not sections.is_empty()
+
+  spec answer = over(sections, wagon, speed)
+  claim match answer.stepped_payload_kg(step_kg) {
+    some(kg) => answer.verdict.value.status is :usable
+      and answer.verdict.value.payload_kg is some(payload_kg)
+      and kg % step_kg == 0
+      and 0 <= kg <= payload_kg < kg + step_kg
+    none => answer.verdict.value.status is :unusable
+  }
+}
+
+// The figure on a loading order never overloads any section.
+pub proof fn steps_never_overload(
+  sections: [Section],
+  wagon: Wagon,
+  speed: SpeedKmh,
+  step_kg: StepKg,
+) {
+  require not sections.is_empty()
+
+  claim if over(sections, wagon, speed).stepped_payload_kg(step_kg) is some(kg) {
+    every section in sections { payload.allows(section, wagon, speed, kg) }
+  }
+}
+
+// Lowering the speed never lowers the stepped payload either.
+pub proof fn slower_never_loads_fewer_steps(
+  sections: [Section],
+  wagon: Wagon,
+  slow: SpeedKmh,
+  fast: SpeedKmh,
+  step_kg: StepKg,
+) {
+  require not sections.is_empty() and slow <= fast
+
+  claim if over(sections, wagon, fast).stepped_payload_kg(step_kg) is some(fast_kg) {
+    over(sections, wagon, slow).stepped_payload_kg(step_kg) is some(slow_kg) and slow_kg >= fast_kg
+  }
+
+  payload.slower_never_carries_less(sections, wagon, slow, fast)
+}

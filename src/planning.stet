@@ -138,7 +138,10 @@ fn show_payload(
   claim if succeeds {
     last cached.any_answer<Question, DatedAnswer>(_, _, _, _) returned reply
       and result.dated.value == reply
+      and result.stepped_payload_kg == reply.answer.value.stepped_payload_kg(loader.step_kg)
   }
+
+  claim if succeeds and loader.step_kg is none { result.stepped_payload_kg is none }
 
   chosen = choice.look_up(database.state(), database.members(), caller, team)
   dated = cached.any_answer("payloads", forever, Question(team, choice, chosen), () => {
