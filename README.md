@@ -26,6 +26,15 @@ api "/teams/$team/payload?route=$route&wagon_type=$wagon&speed_kmh=100"
 ```
 `limited_by` is `axle_load`, `metre_load` or `speed`, and is `axle_load` if the two limits tie. An `unusable` answer has no `payload_kg`. If the tare is too heavy, it has `excess_kg` and names the section that's exceeded most, even if another has no band for the speed. A reused answer keeps its `computed_at`. Payloads are rounded down, and of equally weak sections the first is named.
 
+## Load in steps
+If a loader weighs out a fixed amount at a time, add `step_kg`. A usable answer then also has `stepped_payload_kg`, for the loading order.
+```sh
+api "/teams/$team/payload?route=$route&wagon_type=$wagon&speed_kmh=100&step_kg=1500"
+# {"status":"usable","payload_kg":58000,"limited_by":"axle_load","weakest_section":"Bridge","route_revision":1,"computed_at":"…",
+#  "stepped_payload_kg":57000}
+```
+**It's always rounded down** to a multiple of the step. Here 58,500 is nearer, but would overload Bridge. It can be 0, and the answer is then still `usable`. A step changes no other field, not even `computed_at`. The run plan and both sheets ignore it.
+
 ## Plan a run
 A plan starts from one wagon's load and the train's top speed, and says where the train has to slow. **It gives each section's limit, and leaves braking distances and the train's length to the driver.**
 ```sh
@@ -83,8 +92,8 @@ Send a session's token or a team's key as a bearer token. A key works only where
 | `PUT /teams/:team/routes/:id/sections/:name` | a track owner's team | `bands`, `max_kg_per_metre` and the route's current `revision`. Any other gets 409 `stale_revision` |
 | `GET /teams/:team/wagon-types`, `GET …/:id` | the team, or its key | |
 | `POST /teams/:team/wagon-types`, `PUT`, `DELETE …/:id` | the team | `name`, `tare_kg`, `axles`, `length_mm` |
-| `GET /teams/:team/payload` | the team, or its key | `route`, `wagon_type`, `speed_kmh` |
-| `GET /teams/:team/limits.csv` | the team, or its key | The same. It has a row for each section |
+| `GET /teams/:team/payload` | the team, or its key | `route`, `wagon_type`, `speed_kmh`, and optionally `step_kg`, from 1 to 1,000,000,000 |
+| `GET /teams/:team/limits.csv` | the team, or its key | `route`, `wagon_type`, `speed_kmh`. It has a row for each section |
 | `GET /teams/:team/run-plan` | the team, or its key | `route`, `wagon_type`, `speed_kmh`, and `load_kg`, from 0 to 1,000,000,000 |
 | `GET /teams/:team/run-plan.csv` | the team, or its key | The same. It has a row for each section |
 | `GET /healthz` | anyone | |
@@ -102,6 +111,8 @@ The proofs trust Stet's libraries, including the store, the cache, the router an
 - If the tare alone exceeds a section's limit, the answer is `unusable` and names such a section. `excess_kg` is exactly how much lighter the wagon would have to be to break no section's limit, and `limited_by` is the limit that sets that.
 - Otherwise it's only `unusable` if the named section has no band for the speed, and is then limited by `speed`.
 - Of equally weak sections, the first is named.
+- With any step, there's a stepped payload exactly when the answer is usable. It's a whole number of steps, is never negative or above the payload, and is less than one step from it.
+- Every section allows the stepped payload at that speed, and lowering the speed never lowers it.
 
 ### The plan
 **Proved,** for any sections, wagon, load and top speed (src/pace.stet, src/run_plan.stet):
@@ -113,10 +124,10 @@ The proofs trust Stet's libraries, including the store, the cache, the router an
 ### Replies and their reuse
 **Proved** (src/planning.stet, src/state.stet):
 - A question is looked up in the stored data as that request read it. What's found is the route and the team's wagon type that were asked for, and never a route whose owner's approval is withdrawn. The look-up never refuses one of the team's people whose choice exists and is published.
-- The reply is what the cache returns for that question, and what's put in the cache is the answer or the plan above.
+- The reply is what the cache returns for that question, and what's put in the cache is the answer or the plan above. A step is no part of the question. All that it adds to the reply is the stepped payload of the cache's answer, and a reply without a step has none.
 - Two questions only share a cache entry if they have the same team, sections, wagon figures and speed, and for a plan, the same load. That rests on a route getting a higher revision whenever it changes, which is proved, and on a deleted route's id never coming back, which is only tested.
 
-**Only tested:** that an edit saves the figures that were sent, that the cache does reuse an answer or a plan, keeps the two kinds apart and gives each back unchanged, and the reply's JSON. The whole server is compared with a plain model over drawn sequences of edits and restarts, and edits are also tried in races and crashes.
+**Only tested:** that an edit saves the figures that were sent, that the cache does reuse an answer or a plan, keeps the two kinds apart and gives each back unchanged, that a bad step is refused, and the reply's JSON. The whole server is compared with a plain model over drawn sequences of edits and restarts, and edits are also tried in races and crashes.
 
 ### The sheets
 **Proved** of the limits sheet's rows (src/limits_sheet.stet): they're made from the route, wagon type and speed that were asked for. Each section has one, in order, with that section's own figures and verdict. Just one is marked weakest, and it has the answer's section, status, payload and `limited_by`. No row allows less than the answer's payload.
