@@ -103,6 +103,8 @@ A list, except of keys, takes `limit`, and `from`, which is the last page's `nex
 ## How sure it is
 The proofs trust Stet's libraries, including the store, the cache, the router and the sign-in that says who is calling.
 
+A section *allows* a load if the loaded wagon, with its weight spread evenly, is within the section's limit per metre and its axle limit at that speed. Nothing checks what the wagon itself is built to carry.
+
 ### The answer
 **Proved,** for any sections, wagon and speed (src/payload.stet, src/answer.stet):
 - The payload is never negative, and every section allows it at that speed.
@@ -117,14 +119,15 @@ The proofs trust Stet's libraries, including the store, the cache, the router an
 ### The plan
 **Proved,** for any sections, wagon, load and top speed (src/pace.stet, src/run_plan.stet):
 - Each section allows the load at its planned speed and at every lower one, and at no higher one up to `speed_kmh`. It only has no planned speed if none of those speeds would do.
-- The plan is usable exactly when every section has a planned speed. Each field is what the table in "Plan a run" says, and is there exactly when it says. Neither payload is ever negative.
+- The plan is usable exactly when every section has a planned speed. Each field is what the table in "Plan a run" says, and is there exactly when it says. Neither payload is ever negative. Above 1,000,000,000 kg, the exact `max_payload_kg` is only tested.
 - At any speed up to `speed_kmh`, the payload answer is at least the load exactly when the plan is usable and that speed is at most `steady_speed_kmh`.
 - A lighter load never lowers a planned speed, or makes a usable plan unusable.
 
 ### Replies and their reuse
 **Proved** (src/planning.stet, src/state.stet):
-- A question is looked up in the stored data as that request read it. What's found is the route and the team's wagon type that were asked for, and never a route whose owner's approval is withdrawn. The look-up never refuses one of the team's people whose choice exists and is published.
-- The reply is what the cache returns for that question, and what's put in the cache is the answer or the plan above. A step is no part of the question. All that it adds to the reply is the stepped payload of the cache's answer, and a reply without a step has none.
+- Each request looks up the route and the team's wagon type that it names, in the data as it's stored then. It never finds a route whose owner's approval is withdrawn. Otherwise, if both exist, the look-up never refuses one of the team's people.
+- The reply is what the cache returns for that question, and what's put in the cache is the answer or the plan above.
+- A step is no part of the question. It only adds that answer's stepped payload, and a reply without a step has none.
 - Two questions only share a cache entry if they have the same team, sections, wagon figures and speed, and for a plan, the same load. That rests on a route getting a higher revision whenever it changes, which is proved, and on a deleted route's id never coming back, which is only tested.
 
 **Only tested:** that an edit saves the figures that were sent, that the cache does reuse an answer or a plan, keeps the two kinds apart and gives each back unchanged, that a bad step is refused, and the reply's JSON. The whole server is compared with a plain model over drawn sequences of edits and restarts, and edits are also tried in races and crashes.
@@ -139,15 +142,15 @@ The proofs trust Stet's libraries, including the store, the cache, the router an
 ### Who gets an account
 **Proved** (src/main.stet, src/accounts.stet, src/invitations.stet, src/state.stet):
 - Only a caller with the admin's role makes an invitation, or changes when it expires.
-- A join makes at most one account, and only in a change that uses up an invitation that's stored and hasn't expired. That invitation is then gone, and no other is.
-- No other code calls the functions of server/members that sign someone up or add an account, except to add the admin from the settings.
+- A join makes at most one account, and only with an invitation that's stored and hasn't expired. Using an invitation removes it and no other.
+- Nothing but a join signs someone up or adds an account, except that the admin is added from the settings.
 
-**Only tested:** that a join with a good code is accepted; that codes differ, last seven days and aren't stored or logged; that a stranger can't tell which names are taken; and that a code outlasts a refused join or a restart. Joins are also tried in races and crashes. That a code can't be guessed rests on the library's random tokens.
+**Only tested:** that the invitation's removal is saved with the new account, so that a code works just once; that a join with a good code is accepted; that codes differ, last seven days and aren't stored or logged; that a stranger can't tell which names are taken; and that a code outlasts a refused join or a restart. Joins are also tried in races and crashes. That a code can't be guessed rests on the library's random tokens.
 
 ### Who may change what
 **Proved** of every change to the stored data (src/state.stet):
 - Only an approved track owner's people change its routes, and only a team's people change its wagon types.
-- A stored route is only changed from its current revision. That trusts a handler to pass on the `revision` in the request's body, which has a type of its own so that the stored one can't be mistaken for it.
+- A route is only edited from its current revision. That trusts the handler to pass on the `revision` that was sent. Deleting a route, or editing a wagon type, takes no revision, so it can undo a change that its sender hasn't seen.
 - Only a caller with the admin's role approves a track owner, or withdraws that.
 - Only a manager changes who is in a team, except that its founder takes the first seat and anyone may leave. A team is never removed.
 
@@ -155,14 +158,14 @@ The proofs trust Stet's libraries, including the store, the cache, the router an
 
 **Checked at run time:** the ranges of the figures, that bands loosen, that section names differ, that new ones fit in a path, the quotas, and that a team keeps a manager.
 
-**Only tested:** that allowed changes are accepted, including a lower limit for a section of any accepted name, or when memory is full; that a stale edit's refusal is a 409, and a repeat gets the first reply; that a withdrawn owner's routes aren't listed or shown; that the admin's role goes to the account in `ADMIN_NAME` and not to those who sign up; that making a key needs the password; and that a key stops working once it's revoked.
+**Only tested:** that allowed changes are accepted, including a lower limit for a section of any accepted name, or when memory is full ([REVIEWS.md](REVIEWS.md) has a case where that fails); that a stale edit's refusal is a 409, and a repeat gets the first reply; that a withdrawn owner's routes aren't listed or shown; that the admin's role goes to the account in `ADMIN_NAME` and not to those who sign up; that making a key needs the password; and that a key stops working once it's revoked.
 
 ### Other teams' wagon types
 **Proved** (src/access.stet, src/privacy.stet):
 - A wagon type is only read from the store for one of its team's people or keys.
-- For anyone else, adding, changing or deleting it makes no difference to the reply or the refusal when they show, add, replace or delete a wagon type, nor to the figures or the refusal that their payload, plan or sheet is made from.
-- Nor does it change their refusal when they list the wagon types of a team that they're outside. Each item in a team's list is that team's own.
+- When a team adds, changes or deletes a wagon type, outsiders see no difference in their own requests to show, add, replace or delete one. Nor does it change the figures behind their payloads, plans and sheets, or whether those are refused.
+- An outsider who asks for a team's list gets the same refusal whatever is in it. Each item in a team's list is that team's own.
 
 Those proofs are of the functions that the handlers call, and trust the handlers to pass the real caller. They say nothing of timing, or of the cache's room: all teams share that, so a new `computed_at` can show that the server has been busy.
 
-**Only tested:** that the paging of a team's own list, its quota, a repeated write and the other routes give nothing away. The test that compares a server with and without the secret has no rail route in it, and doesn't reach the two requests that record or replace one.
+**Only tested:** that the paging of a team's own list, its quota, a repeated write and the other routes give nothing away. That test compares what outsiders see with and without a change to a team's wagon types. It has no rail route in it, and doesn't reach the two requests that record or replace one.
