@@ -1,7 +1,7 @@
 # Notes
 
 ## Open questions about the spec
-- **Is it right that `stepped_payload_kg` is never rounded up?** The ticket on loaders' steps asks for the nearest multiple of `step_kg`. But `payload_kg` is already the most that the weakest section allows, so a higher figure on a loading order overloads it and breaks rule 1. For a payload of 58,300 in steps of 500, the nearest is 58,500, which is 200 kg too much. So where the nearest multiple is above the payload, the answer has the one below, here 58,000. Everywhere else, including all of the ticket's cases, that is the nearest. Rounding up would need the owner to change rule 1 and SPEC.md.
+None.
 
 ## Rules that must always hold
 1. The payload, exact or in steps, never exceeds what any section allows at the chosen speed.
@@ -17,7 +17,7 @@
 11. No section is planned at a speed at which it doesn't allow the load, or slower than it has to be.
 12. A plan agrees with the payload answer. At any speed up to `speed_kmh`, there's a payload of at least `load_kg` exactly when the plan is usable and that speed is at most `steady_speed_kmh`.
 13. A lighter load never lowers a planned speed, or makes a usable plan unusable.
-14. `stepped_payload_kg` is always a whole number of steps, is never negative, and is less than one step from `payload_kg`.
+14. `stepped_payload_kg` is always a whole number of steps, is never negative, and is less than one step from `payload_kg`. It's rounded down, even if the multiple above is nearer.
 15. A step changes nothing else in the answer, not even `computed_at`.
 
 ## Other rules
