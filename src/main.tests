@@ -745,6 +745,32 @@ test "planners who ask at once in different steps each get their own" with scena
   })
 }
 
+// Boxcar over Branch, which both belong to Ola's team.
+fn plan_branch_trip() -> Trip {
+  team = found_track_owner("ola")
+  Trip {
+    owner: team,
+    planners: team,
+    route: team.add_route([one_band("Spur", 20_000)]),
+    wagon_type: team.add_wagon_type(hopper(21_700, "Boxcar")),
+  }
+}
+
+fn Trip.wagon_path(self) -> Text { "{@planners.path}/wagon-types/{@wagon_type}" }
+
+test "a rename of a wagon type can't undo a tare that its sender hasn't seen" with scenarios {
+  with_server(() => {
+    trip = plan_branch_trip()
+    (ola, mia) = (trip.planners.manager, trip.planners.add("mia", "member").0)
+
+    // Both send back the copy that they read, with one change.
+    shown = mia.get(trip.wagon_path()).body.replace("\"id\":\"{trip.wagon_type}\",", "")
+    expect ola.put(trip.wagon_path(), shown.replace("21700", "23000")).status() == 200
+    _ = mia.put(trip.wagon_path(), shown.replace("Boxcar", "Boxcar B"))
+    expect trip.ask(100).int_at("payload_kg") == 57_000
+  })
+}
+
 fn Trip.run_path(self, page: Str, load_kg: Int, speed: Int = 100) -> Text {
   "{@path(page, speed)}&load_kg={load_kg}"
 }
