@@ -2,6 +2,7 @@
 import server/private_rows { Private }
 import server/saved_state { Tx }
 import server/store
+import ./access
 import ./figures { Name, Sections, Wagon }
 
 pub data Team { name: Name, founder: Text }
@@ -24,8 +25,6 @@ SeatIndexes is store.Indexes<(Text, Text), Role> {
   }
 }
 
-pub data WagonType { name: Name, wagon: Wagon }
-
 // The role of the account that the operator names in ADMIN_NAME.
 pub const admin_role = 1
 
@@ -33,13 +32,32 @@ pub data Approval { by: Text }
 
 pub data Invitation { expires_at: Moment }
 
-// The revision of a route that a client last read. It's a type of its own, read from the request's
-// body, so that a handler can't pass the stored revision in its place.
+// The revision of a route or a wagon type that a client last read. It's a type of its own, read
+// from the request's body, so that a handler can't pass the stored revision in its place.
 pub type SeenRevision { pub readonly number: Int }
 
 pub SeenRevision is StandIn {
   fn stand_in(self) -> Int { @number }
   fn from_stand_in(take number: Int) -> SeenRevision? { SeenRevision { number } }
+}
+
+// Other modules can only change a wagon type with `revised`.
+pub type WagonType {
+  pub readonly name: Name,
+  pub readonly wagon: Wagon,
+  pub readonly revision: Int = 1,
+}
+
+pub WagonType is store.Row
+pub WagonType is Equal
+
+pub fn WagonType.new(name: Name, wagon: Wagon) -> WagonType {
+  WagonType { name, wagon, revision: 1 }
+}
+
+// This counts on from what the client saw, as `Route.revised` does.
+pub fn WagonType.revised(seen: SeenRevision, name: Name, wagon: Wagon) -> WagonType {
+  WagonType { name, wagon, revision: seen.number + 1 }
 }
 
 // Other modules can only change a route with `revised`. The sections are frozen so that reading a
@@ -166,6 +184,21 @@ pub State is saved_state.Stored {
 
     kept_by_own_team = tx.keeps_rule("only a team's people change its wagon types", by_own_team)
     proved require kept_by_own_team
+
+    wagon_from_current = wagon_types.all_changes(
+      before.wagon_types,
+      ((team, _), old_row, new_row) => {
+        (some(was), some(now)) = (old_row, new_row) else return true
+        writer = access.writer_for(before, tx, team, :record) catch _ { return false }
+        (some(earlier), some(later)) =
+          (writer.read_wagon_type(was), writer.read_wagon_type(now)) else return false
+        later == earlier or later.revision == earlier.revision + 1
+      },
+    )
+
+    kept_wagon_from_current =
+      tx.keeps_rule("a wagon type is only replaced from its current revision", wagon_from_current)
+    proved require kept_wagon_from_current
 
     tx.guard_rule(
       "a team has at most 1,000 wagon types",

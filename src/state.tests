@@ -62,7 +62,7 @@ test "a team has at most 1,000 people" {
 
 fn add_wagon_type(edit state: State, team: Str, id: Str, owner: Str) {
   wagon = Wagon { tare_kg: 22_000, axles: 4, length_mm: 14_040 }
-  state.wagon_types.insert((team, id), Private(owner, WagonType { name: "Hopper", wagon }))
+  state.wagon_types.insert((team, id), Private(owner, WagonType("Hopper", wagon)))
 }
 
 test "only a team's people change its wagon types" {
@@ -76,6 +76,21 @@ test "only a team's people change its wagon types" {
     "bo",
     state => add_wagon_type(edit state, "red", "2", owner: "blue"),
   )
+}
+
+test "a wagon type is only replaced from its current revision" {
+  wagon = Wagon { tare_kg: 22_000, axles: 4, length_mm: 14_040 }
+  var before = two_teams()
+  before.wagon_types.put(("red", "1"), Private("red", WagonType {
+    name: "Hopper",
+    wagon,
+    revision: 3,
+  }))
+
+  seen = SeenRevision { number: each(0..=5) }
+  expect (seen.number == 3) == is_allowed(before, "bo", state => {
+    state.wagon_types.put(("red", "1"), Private("red", WagonType.revised(seen, "Tipper", wagon)))
+  })
 }
 
 test "a team has at most 1,000 wagon types" {

@@ -24,10 +24,7 @@ pub fn add_routes(edit router: http.Router<Text>) {
 pub data WagonTypeBody is Json { name: Name, tare_kg: TareKg, axles: Axles, length_mm: LengthMm }
 
 fn WagonTypeBody.row(self) -> WagonType {
-  WagonType {
-    name: @name,
-    wagon: Wagon { tare_kg: @tare_kg, axles: @axles, length_mm: @length_mm },
-  }
+  WagonType(@name, Wagon { tare_kg: @tare_kg, axles: @axles, length_mm: @length_mm })
 }
 
 pub data WagonTypeResponse is Json {
