@@ -12,7 +12,7 @@ None.
 6. Only its track owner changes a route's limits, and only the admin says who is a track owner.
 7. Only a team's people and keys see its wagon types, and a key changes nothing.
 8. Only a team's managers change its keys or who is in it, though anyone may leave.
-9. Nobody changes a route's limits from a revision that's no longer the current one.
+9. Nobody changes a route's limits, or replaces a wagon type, from a revision that's no longer the current one.
 10. Each new account, apart from the admin's, uses up one invitation that the admin made and that hadn't expired, and no invitation makes two.
 11. No section is planned at a speed at which it doesn't allow the load, or slower than it has to be.
 12. A plan agrees with the payload answer. At any speed up to `speed_kmh`, there's a payload of at least `load_kg` exactly when the plan is usable and that speed is at most `steady_speed_kmh`.
@@ -37,7 +37,8 @@ None.
 - To someone outside a team, it's as if it didn't exist: a well-formed request under its path gets a 404.
 - While a track owner's approval is withdrawn, its routes are kept, but nobody can read, change or plan over them. A repeat of one of its own writes still gets the first reply.
 - An edit from a stale revision gets its 409 even if the change in between was to another section, or removed this one. Someone who may not change the route is refused for that first. Deleting a route needs no revision.
+- Someone who may not change a wagon type is refused for that before its `revision` is looked at, even if there's none. A replacement adds one to the revision even if it changes nothing else. Deleting a wagon type needs no revision.
 - A stored section whose name doesn't fit in a path still counts in answers. To change its limits, its owner replaces the route, and has to rename it then.
 - When the server's memory is full, a write that adds data gets a 507, or a 503 if it's large. A track owner can still change a route's limits, unless that adds more than about 1 KB to the route. For the largest route, that takes a memory limit of 256 MB or more.
 - Reused answers and plans share one cache in memory, so one is also worked out again after a restart, or if the cache was full.
-- Reuse goes by a wagon type's figures, and not its id or name. So if an edit is undone, or two of a team's wagon types have the same figures, an answer or a plan can have the earlier `computed_at`.
+- Reuse goes by a wagon type's figures, and not its id, name or revision. So if an edit is undone, or two of a team's wagon types have the same figures, an answer or a plan can have the earlier `computed_at`.

@@ -91,7 +91,7 @@ Send a session's token or a team's key as a bearer token. A key works only where
 | `POST /teams/:team/routes`, `PUT`, `DELETE …/:id` | a track owner's team | `name`, `sections`. A PUT also needs the current `revision`, or gets 409 |
 | `PUT /teams/:team/routes/:id/sections/:name` | a track owner's team | `bands`, `max_kg_per_metre` and the route's current `revision`. Any other gets 409 `stale_revision` |
 | `GET /teams/:team/wagon-types`, `GET …/:id` | the team, or its key | |
-| `POST /teams/:team/wagon-types`, `PUT`, `DELETE …/:id` | the team | `name`, `tare_kg`, `axles`, `length_mm` |
+| `POST /teams/:team/wagon-types`, `PUT`, `DELETE …/:id` | the team | `name`, `tare_kg`, `axles`, `length_mm`. A PUT also needs the current `revision`, which every reply shows and which starts at 1. Any other gets 409 `stale_revision` |
 | `GET /teams/:team/payload` | the team, or its key | `route`, `wagon_type`, `speed_kmh`, and optionally `step_kg`, from 1 to 1,000,000,000 |
 | `GET /teams/:team/limits.csv` | the team, or its key | `route`, `wagon_type`, `speed_kmh`. It has a row for each section |
 | `GET /teams/:team/run-plan` | the team, or its key | `route`, `wagon_type`, `speed_kmh`, and `load_kg`, from 0 to 1,000,000,000 |
@@ -150,7 +150,7 @@ A section *allows* a load if the loaded wagon, with its weight spread evenly, is
 ### Who may change what
 **Proved** of every change to the stored data (src/state.stet):
 - Only an approved track owner's people change its routes, and only a team's people change its wagon types.
-- A route is only edited from its current revision. That trusts the handler to pass on the `revision` that was sent. Deleting a route, or editing a wagon type, takes no revision, so it can undo a change that its sender hasn't seen.
+- A route or a wagon type is only edited from its current revision, and the edit adds one to it. That trusts the handler to pass on the `revision` that was sent. Deleting either takes no revision, so it can undo a change that its sender hasn't seen.
 - Only a caller with the admin's role approves a track owner, or withdraws that.
 - Only a manager changes who is in a team, except that its founder takes the first seat and anyone may leave. A team is never removed.
 

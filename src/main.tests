@@ -60,6 +60,11 @@ fn hopper(tare_kg: Int = 22_000, name: Str = "Hopper") -> Text {
     .finish()
 }
 
+// Makes a new wagon type's body into a replacement's.
+fn from_revision(revision: Int, body: Str) -> Text {
+  "{body.trim_suffix("}")},\"revision\":{revision}}"
+}
+
 fn Crew.add_wagon_type(self, body: Str) -> Text {
   @manager.post("{@path}/wagon-types", body).text_at("id")
 }
@@ -114,7 +119,7 @@ test "a team records, changes and deletes its wagon types, and others can't see 
     (bo, _) = team.add("bo", "member")
     id = team.add_wagon_type(hopper())
     path = "{team.path}/wagon-types/{id}"
-    expect bo.put(path, hopper(23_000)).status() == 200
+    expect bo.put(path, from_revision(1, hopper(23_000))).status() == 200
     expect bo.get(path).int_at("tare_kg") == 23_000
     expect bo.get("{team.path}/wagon-types").json_at("items.0") == bo.get(path).body
 
@@ -122,7 +127,7 @@ test "a team records, changes and deletes its wagon types, and others can't see 
     expect other.manager.get("{other.path}/wagon-types/{id}").status() == 404
 
     expect bo.delete(path).status() == 204
-    expect bo.get(path).status() == 404 and bo.put(path, hopper()).status() == 404
+    expect bo.get(path).status() == 404 and bo.put(path, from_revision(2, hopper())).status() == 404
   })
 }
 
@@ -491,8 +496,7 @@ test "an answer is reused until a section or the wagon type changes" with scenar
     expect lowered.int_at("payload_kg") == 50_000 and lowered.text_at("weakest_section") == "Bridge"
     expect lowered.text_at("computed_at") != first.text_at("computed_at")
 
-    wagon_path = "{trip.planners.path}/wagon-types/{trip.wagon_type}"
-    _ = trip.planners.manager.put(wagon_path, hopper(23_000))
+    trip.set_tare(23_000)
     expect trip.ask(100).int_at("payload_kg") == 49_000
 
     _ = trip.owner.replace_route(trip.route, revision: 2, [section("Tunnel", 16_000)])
@@ -552,16 +556,13 @@ test "when a section and a wagon type change at once, each editor's next answer 
     with scenarios {
   with_server(() => {
     trip = plan_trip([section("Bridge")])
-    wagon_path = "{trip.planners.path}/wagon-types/{trip.wagon_type}"
     payloads = simulate(only: [], () => tasks.map_index(3, i => {
       if i == 0 {
         expect trip.owner.set_limits(trip.route, revision: 1, section("Bridge", 18_000)).status()
           == 200
       }
 
-      if i == 1 {
-        expect trip.planners.manager.put(wagon_path, hopper(23_000)).status() == 200
-      }
+      if i == 1 { trip.set_tare(23_000) }
 
       trip.ask(100).int_at("payload_kg")
     }))
@@ -771,6 +772,92 @@ test "a rename of a wagon type can't undo a tare that its sender hasn't seen" wi
   })
 }
 
+fn Trip.replace_wagon(self, by: TestClient, revision: Int, body: Str) -> scenarios.Reply {
+  by.put(@wagon_path(), from_revision(revision, body))
+}
+
+test "replacing a wagon type needs its current revision, and outsiders are refused first"
+    with scenarios {
+  with_server(() => {
+    trip = plan_branch_trip()
+    (team, outsider) = (trip.planners, found_team("cy").manager)
+    (ola, mia) = (team.manager, team.add("mia", "member").0)
+    expect ola.get(trip.wagon_path()).int_at("revision") == 1
+    expect ola.get("{team.path}/wagon-types").int_at("items.0.revision") == 1
+    expect ola.post("{team.path}/wagon-types", hopper()).int_at("revision") == 1
+    expect trip.ask(100).int_at("payload_kg") == 58_300
+
+    corrected = trip.replace_wagon(ola, revision: 1, hopper(23_000, "Boxcar"))
+    expect corrected.status() == 200 and corrected.int_at("revision") == 2
+
+    renamed = hopper(21_700, "Boxcar B")
+    for stale in [1, 3, 0, -1, Int.max_value()] {
+      expect is_refusal(trip.replace_wagon(mia, stale, renamed), 409, "stale_revision")
+    }
+
+    for (field, body) in [
+      ("revision", renamed),
+      ("revision", from_revision(2, renamed).replace(":2}", ":null}")),
+      ("revision", from_revision(2, renamed).replace(":2}", ":1.5}")),
+      ("tare_kg", from_revision(2, hopper(0))),
+      ("colour", from_revision(2, renamed).replace("}", `,"colour":"red"}`)),
+    ] {
+      reply = mia.put(trip.wagon_path(), body)
+      expect reply.status() == 400 and reply.text_at("field") == field
+    }
+
+    for body in [from_revision(1, renamed), from_revision(2, renamed), renamed] {
+      expect outsider.put(trip.wagon_path(), body).status() == 404
+    }
+
+    expect mia.get(trip.wagon_path()).body == corrected.body
+    expect trip.ask(100).int_at("payload_kg") == 57_000
+  })
+}
+
+test "a rename adds one revision, however often it's repeated, and keeps the answer"
+    with scenarios {
+  with_server(() => {
+    trip = plan_branch_trip()
+    mia = trip.planners.add("mia", "member").0.with_header("idempotency-key", "k")
+    trip.set_tare(23_000)
+    before = trip.ask(100)
+    wait(1s)
+
+    renamed = trip.replace_wagon(mia, revision: 2, hopper(23_000, "Boxcar B"))
+    expect renamed.status() == 200 and renamed.int_at("revision") == 3
+    expect before.int_at("payload_kg") == 57_000 and trip.ask(100).body == before.body
+
+    repeat = trip.replace_wagon(mia, revision: 2, hopper(23_000, "Boxcar B"))
+    expect repeat.status() == 200 and repeat.body == renamed.body
+    expect mia.get(trip.wagon_path()).body == renamed.body
+  })
+}
+
+test "of sixteen replacements of a wagon type that are sent at once, just one is kept"
+    with scenarios {
+  set_time_limit(120s)
+  with_server(() => {
+    trip = plan_branch_trip()
+    ola = trip.planners.manager
+    for _ in 1..3 { trip.set_tare(23_000) }
+
+    replies = simulate(only: [], () => {
+      tasks.map_index(16, i => trip.replace_wagon(ola, revision: 3, hopper(24_000 + i)))
+    })
+
+    expect replies.count(reply => is_refusal(reply, 409, "stale_revision")) == 15
+    kept = replies.find_where(reply => reply.status() == 200) else panic("one was accepted")
+    kill()
+    start([])
+
+    shown = ola.get(trip.wagon_path())
+    expect shown.int_at("revision") == 4 and shown.int_at("tare_kg") == 24_000 + kept
+    expect trip.replace_wagon(ola, revision: 4, hopper(21_700, "Boxcar")).int_at("revision") == 5
+    expect trip.ask(100).int_at("payload_kg") == 58_300
+  })
+}
+
 fn Trip.run_path(self, page: Str, load_kg: Int, speed: Int = 100) -> Text {
   "{@path(page, speed)}&load_kg={load_kg}"
 }
@@ -788,8 +875,8 @@ fn Trip.plan(self, load_kg: Int, speed: Int = 100) -> PlainPlan {
 }
 
 fn Trip.set_tare(self, tare_kg: Int) {
-  path = "{@planners.path}/wagon-types/{@wagon_type}"
-  expect @planners.manager.put(path, hopper(tare_kg)).status() == 200
+  revision = @planners.manager.get(@wagon_path()).int_at("revision")
+  expect @replace_wagon(@planners.manager, revision, hopper(tare_kg)).status() == 200
 }
 
 fn for_speed(section: Str, speed_kmh: Int) -> PlainSlowing {
@@ -1021,6 +1108,7 @@ type Step =
   | send_stale_edits(route: Slot, tracks: Tracks)
   | swap_route_for_new(route: Slot, tracks: Tracks)
   | edit_wagon(wagon: Slot, change: WagonEdit)
+  | send_stale_wagon(wagon: Slot, change: WagonEdit)
   | swap_wagon_for_new(wagon: Slot, change: WagonEdit)
   | restart
 
@@ -1052,7 +1140,7 @@ fn sections_of(tracks: Tracks) -> List<Section> {
 }
 
 data ModelRoute { id: Text, revision: Int = 1, tracks: Tracks }
-data ModelWagon { id: Text, wagon: Wagon }
+data ModelWagon { id: Text, revision: Int = 1, wagon: Wagon }
 
 // What the server should hold: two routes and two wagon types. `replies` has the answers that it
 // should reuse, by route, wagon type and speed, and `plans` has the plans, by their load too.
@@ -1131,7 +1219,16 @@ fn Model.apply(edit self, step: Step) {
       edit row = @wagons[slot]
       row.wagon = row.wagon.edited(change)
       path = "{@planners.path}/wagon-types/{row.id}"
-      expect @planners.manager.put(path, wagon_body(row.wagon)).status() == 200
+      reply = @planners.manager.put(path, from_revision(row.revision, wagon_body(row.wagon)))
+      row.revision += 1
+      expect reply.status() == 200 and reply.int_at("revision") == row.revision
+    }
+    :send_stale_wagon(slot, change) => {
+      ModelWagon { revision, wagon, .. } = @wagons[slot]
+      body = wagon_body(wagon.edited(change))
+      for stale in [revision - 1, revision + 1] {
+        expect @trip(0, slot).replace_wagon(@planners.manager, stale, body).status() == 409
+      }
     }
     :swap_wagon_for_new(slot, change) => {
       gone = @trip(0, slot)
@@ -1155,7 +1252,7 @@ fn Step.keeps_replies(self, route: Slot, wagon: Slot) -> Bool {
     :edit_section(slot, _, _) | :replace_route(slot, _) | :swap_route_for_new(slot, _) =>
       route != slot
     :edit_wagon(slot, _) | :swap_wagon_for_new(slot, _) => wagon != slot
-    :send_stale_edits(_, _) => true
+    :send_stale_edits(_, _) | :send_stale_wagon(_, _) => true
     :restart => false
   }
 }
@@ -1253,6 +1350,7 @@ test "a change to any one figure ends the answers that came from it" with scenar
       :edit_section(1, 0, :axle(:low)),
       :replace_route(1, [Track { axle: :high }]),
       :send_stale_edits(1, [Track { axle: :low }]),
+      :send_stale_wagon(0, :tare(:high)),
       :swap_route_for_new(1, [Track { metre: :middle }]),
       :swap_wagon_for_new(1, :tare(:high)),
       :restart,
@@ -1340,7 +1438,7 @@ test "another team and its key can't tell that a wagon type was added or changed
     id = team.add_wagon_type(hopper())
     outsiders = [rival.manager, rival.add_key(rival.manager).0]
     _ = worlds.secretly(owner: ann, outsiders, () => {
-      expect ann.put("{path}/{id}", hopper(23_000)).status() == 200
+      expect ann.put("{path}/{id}", from_revision(1, hopper(23_000))).status() == 200
       ann.post(path, hopper(23_000))
     })
 
@@ -1491,6 +1589,7 @@ fn set_up_customer(name: Str) -> Customer {
   route = team.add_route([section("Plain"), section("Bridge")])
   _ = team.set_limits(route, revision: 1, section("Bridge", 18_000))
   trip = Trip { owner: team, planners: team, route, wagon_type }
+  _ = trip.replace_wagon(team.manager, revision: 1, hopper(23_000, "{name} hopper"))
   for page in ["payload", "limits.csv"] { _ = member.get(trip.path(page, 100)) }
   for page in ["run-plan", "run-plan.csv"] { _ = member.get(trip.run_path(page, 55_000)) }
   Customer {

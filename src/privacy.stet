@@ -9,7 +9,7 @@ import server/saved_state { Tx }
 import ./paging { Page, Wanted }
 import ./planning { Choice, Chosen }
 import ./state { State, WagonType }
-import ./wagon_types { WagonTypeBody, WagonTypeResponse }
+import ./wagon_types { Replacement, WagonTypeBody, WagonTypeResponse }
 
 // Adds, changes or deletes one of `team`'s wagon types.
 pub data HiddenEdit { team: Text, id: Text, row: Private<WagonType>? }
@@ -78,7 +78,7 @@ pub fn reads_reveal_nothing(
   proof_only(identical(before, after))
 }
 
-pub type Write = create(WagonTypeBody) | replace(WagonTypeBody) | delete
+pub type Write = create(WagonTypeBody) | replace(Replacement) | delete
 
 fn Write.outcome(self, edit state: State, tx: Tx, team: Str, id: Str) -> Outcome {
   {

@@ -76,11 +76,6 @@ fn create(caller: SignedIn<Text>, request: Request, team: Str, new: NewRoute) ->
   })
 }
 
-// This stops a client from undoing a limit that it never saw.
-fn check_is_current(seen: SeenRevision, route: Route) {
-  if seen.number != route.revision { fail error.conflict(code: "stale_revision") }
-}
-
 data Replacement is Json { revision: SeenRevision, name: Name, sections: NewSections }
 
 fn replace_one(
@@ -92,7 +87,7 @@ fn replace_one(
 ) -> Response {
   database.write(request, caller, (state, tx) => {
     current = access.track_owner_for(state, tx, team).route(state, id)
-    check_is_current(body.revision, current)
+    body.revision.check_is(current.revision)
 
     route = current.revised(body.revision, body.name, body.sections)
     state.routes.put(id, route)
@@ -113,7 +108,7 @@ fn set_limits(
 ) -> Response {
   database.write(request, caller, (state, tx) => {
     current = access.track_owner_for(state, tx, team).route(state, id)
-    check_is_current(limits.revision, current)
+    limits.revision.check_is(current.revision)
 
     var sections: List<Section> = copy current.sections[..]
     edit section = sections.first_where(it => it.name == name.text) else fail error.not_found()

@@ -1,4 +1,5 @@
 // The stored data, and the rules that every change to it has to pass.
+import error
 import server/private_rows { Private }
 import server/saved_state { Tx }
 import server/store
@@ -39,6 +40,11 @@ pub type SeenRevision { pub readonly number: Int }
 pub SeenRevision is StandIn {
   fn stand_in(self) -> Int { @number }
   fn from_stand_in(take number: Int) -> SeenRevision? { SeenRevision { number } }
+}
+
+// This stops a client from undoing a figure that it never saw.
+pub fn SeenRevision.check_is(self, current: Int) {
+  if @number != current { fail error.conflict(code: "stale_revision") }
 }
 
 // Other modules can only change a wagon type with `revised`.

@@ -1,4 +1,6 @@
 // The routes for a team's wagon types.
+import error
+import format
 import json { Json }
 import server/http { Created, Reply, Request, Response, SignedIn }
 import server/members { Members }
@@ -8,7 +10,7 @@ import server/verbs { Verbs }
 import ./access
 import ./figures { Axles, LengthMm, Name, TareKg, Wagon }
 import ./paging { Page, Wanted }
-import ./state { database, State, WagonType }
+import ./state { database, SeenRevision, State, WagonType }
 
 pub fn add_key_routes(edit router: http.Router<Text>) {
   router.read("GET /teams/:team/wagon-types", list)
@@ -23,9 +25,12 @@ pub fn add_routes(edit router: http.Router<Text>) {
 
 pub data WagonTypeBody is Json { name: Name, tare_kg: TareKg, axles: Axles, length_mm: LengthMm }
 
-fn WagonTypeBody.row(self) -> WagonType {
-  WagonType(@name, Wagon { tare_kg: @tare_kg, axles: @axles, length_mm: @length_mm })
+fn WagonTypeBody.wagon(self) -> Wagon {
+  Wagon { tare_kg: @tare_kg, axles: @axles, length_mm: @length_mm }
 }
+
+// A missing revision is refused by `overwrite`, after it has checked who is asking.
+pub data Replacement is Json { revision: SeenRevision?, body: format.Flat<WagonTypeBody> }
 
 pub data WagonTypeResponse is Json {
   id: Text,
@@ -33,11 +38,12 @@ pub data WagonTypeResponse is Json {
   tare_kg: Int,
   axles: Int,
   length_mm: Int,
+  revision: Int,
 }
 
 fn response_for(id: Str, row: WagonType) -> WagonTypeResponse {
   Wagon { tare_kg, axles, length_mm } = row.wagon
-  WagonTypeResponse { id, name: row.name, tare_kg, axles, length_mm }
+  WagonTypeResponse { id, name: row.name, tare_kg, axles, length_mm, revision: row.revision }
 }
 
 // Each handler only passes its inputs to the function below it. src/privacy.stet's proofs are about
@@ -106,8 +112,9 @@ pub fn add(
   body: WagonTypeBody,
 ) -> WagonTypeResponse {
   viewer = access.writer_for(state, tx, team, :record)
-  state.wagon_types.insert(viewer.key(id), Private(viewer.team(), body.row()))
-  response_for(id, body.row())
+  row = WagonType(body.name, body.wagon())
+  state.wagon_types.insert(viewer.key(id), Private(viewer.team(), row))
+  response_for(id, row)
 }
 
 fn replace_one(
@@ -115,10 +122,10 @@ fn replace_one(
   request: Request,
   team: Str,
   id: Str,
-  body: WagonTypeBody,
+  new: Replacement,
 ) -> Response {
   database.write(request, caller, (state, tx) => {
-    http.json_of(200, overwrite(edit state, tx, team, id, body))
+    http.json_of(200, overwrite(edit state, tx, team, id, new))
   })
 }
 
@@ -127,12 +134,16 @@ pub fn overwrite(
   tx: Tx,
   team: Str,
   id: Str,
-  body: WagonTypeBody,
+  new: Replacement,
 ) -> WagonTypeResponse {
   viewer = access.writer_for(state, tx, team, :record)
-  _ = viewer.wagon_type(state, id)  // This fails unless the team has such a wagon type.
-  state.wagon_types.put(viewer.key(id), Private(viewer.team(), body.row()))
-  response_for(id, body.row())
+  current = viewer.wagon_type(state, id)
+  seen = error.check_field("revision", new.revision, "is needed")
+  seen.check_is(current.revision)
+
+  row = WagonType.revised(seen, new.body.value.name, new.body.value.wagon())
+  state.wagon_types.put(viewer.key(id), Private(viewer.team(), row))
+  response_for(id, row)
 }
 
 fn delete(caller: SignedIn<Text>, request: Request, team: Str, id: Str) -> Response {
