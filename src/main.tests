@@ -17,10 +17,12 @@ fn with_server(scenario: fn()) {
   scenarios.run(main, settings: ["ADMIN_NAME=admin", "ADMIN_PASSWORD=admin password"], scenario)
 }
 
-fn admin() -> TestClient {
-  as_user("admin")
-    .with_login(anonymous().post("/login", "name=admin&password=admin+password", :form))
+fn log_in(name: Str) -> TestClient {
+  as_user(name)
+    .with_login(anonymous().post("/login", "name={name}&password={name}+password", :form))
 }
+
+fn admin() -> TestClient { log_in("admin") }
 
 fn invite() -> Text { admin().post("/invitations", "").text_at("code") }
 
@@ -1575,6 +1577,55 @@ test "a code works until its `expires_at`, and not at it" with scenarios {
       scenarios.move_clock(expires_at - time_left - Moment.from_ms(scenarios.checkpoint().at))
       expect join("person{i}", invitations[i].text_at("code")).status() == status
     }
+  })
+}
+
+fn start_with_admin(name: Str) {
+  start(["ADMIN_NAME={name}", "ADMIN_PASSWORD={name} password"])
+}
+
+test "a start that makes a new admin ends the old one's rights and invitations, and nothing else"
+    with scenarios {
+  with_server(() => {
+    trip = plan_branch_trip()
+    (open_session, code) = (admin(), invite())
+    start_with_admin("keeper")
+
+    for old_admin in [open_session, admin()] {
+      expect old_admin.post("/invitations", "").status() == 403
+      expect old_admin.put("/track-owners/{trip.owner.id}", "").status() == 403
+      expect old_admin.delete("/track-owners/{trip.owner.id}").status() == 403
+      expect old_admin.get("/routes").status() == 200
+    }
+
+    expect is_refusal(join("ann", code), 403, "not_invited")
+    expect join("ann", log_in("keeper").post("/invitations", "").text_at("code")).status() == 200
+    expect trip.ask(100).int_at("payload_kg") == 58_300
+
+    start_with_admin("admin")
+    expect admin().post("/invitations", "").status() == 403
+    expect log_in("keeper").post("/invitations", "").status() == 201
+  })
+}
+
+test "a start that makes no new admin changes nobody's rights, password or invitation"
+    with scenarios {
+  with_server(() => {
+    (ola, open_session, code) = (sign_up("ola"), admin(), invite())
+    for (name, password) in [
+      ("ola", "other password"),
+      ("", "other password"),
+      ("admin", "other password"),
+      ("ADMIN", "other password"),
+      ("keeper", "short"),
+    ] {
+      start(["ADMIN_NAME={name}", "ADMIN_PASSWORD={password}"])
+      expect open_session.post("/invitations", "").status() == 201
+      expect admin().post("/invitations", "").status() == 201
+      expect ola.post("/invitations", "").status() == 403
+    }
+
+    expect join("ann", code).status() == 200
   })
 }
 
