@@ -1629,6 +1629,66 @@ test "a start that makes no new admin changes nobody's rights, password or invit
   })
 }
 
+// What ADMIN_NAME is at a start. Ola has an ordinary account, and "admin" is the first admin.
+type AdminName = unset | ola | admin | keeper | warden
+type AdminNames = List<AdminName> where it.size <= 5
+
+// Only `current` has the admin's rights, in any of these sessions or in a new one.
+fn expect_only_admin(current: Str, sessions: [TestClient], team: Crew) {
+  for open_session in sessions {
+    for client in [open_session, log_in(open_session.name)] {
+      expect [
+        client.post("/invitations", "").status(),
+        client.delete("/track-owners/{team.id}").status(),
+        client.put("/track-owners/{team.id}", "").status(),
+      ] == if client.name == current { [201, 204, 200] } else { [403, 403, 403] }
+    }
+  }
+}
+
+test "after any starts, only the newest admin has the rights, and only their codes work" (
+  names: AdminNames,
+) with scenarios {
+  set_time_limit(120s)
+  with_server(() => {
+    team = found_track_owner("ola")
+    var sessions: List<TestClient> = [team.manager, admin()], current: Text = "admin"
+    for i, setting in names {
+      code = log_in(current).post("/invitations", "").text_at("code")
+      name: Text = if setting is :unset { "" } else { setting.name }
+      start_with_admin(name)
+
+      is_new = name != "" and sessions.all(session => session.name != name)
+      if is_new {
+        sessions.push(log_in(name))
+        current = name
+      }
+
+      expect_only_admin(current, sessions, team)
+      expect join("person{i}", code).status() == if is_new { 403 } else { 200 }
+    }
+  })
+}
+
+test "whatever fails as the admin is replaced, there's just one, and old codes end with the old one"
+    with scenarios {
+  set_time_limit(120s)
+  with_server(() => {
+    (team, old_admin, code) = (found_track_owner("ola"), admin(), invite())
+    simulate(() => start_with_admin("keeper"))
+    start_with_admin("")
+
+    login = anonymous().post("/login", "name=keeper&password=keeper+password", :form)
+    if login.status() == 200 {
+      expect_only_admin("keeper", [old_admin, as_user("keeper").with_login(login)], team)
+      expect is_refusal(join("ann", code), 403, "not_invited")
+    } else {
+      expect_only_admin("admin", [old_admin], team)
+      expect join("ann", code).status() == 200
+    }
+  })
+}
+
 // The next two tests find each route by themselves, and start from what this sets up.
 fn set_up_customer(name: Str) -> Customer {
   team = found_track_owner(name)
