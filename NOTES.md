@@ -19,6 +19,7 @@ None.
 13. A lighter load never lowers a planned speed, or makes a usable plan unusable.
 14. `stepped_payload_kg` is always a whole number of steps, is never negative, and is less than one step from `payload_kg`. It's rounded down, even if the multiple above is nearer.
 15. A step changes nothing else in the answer, not even `computed_at`.
+16. Once a start has made a new admin, no earlier admin invites anyone or says who is a track owner, and no earlier invitation works.
 
 ## Other rules
 - In the payload answer and the limits sheet, a speed above a section's fastest band is `unusable`, limited by `speed`. Only a run plan slows the train for it.
@@ -31,7 +32,7 @@ None.
 - A manager adds an account to a team by its name, without its agreement. Removing it again makes repeats of its earlier writes, in any team, get 409 `already_done`.
 - A key belongs to its team, and outlasts the manager who made it.
 - A join is checked in this order: a body without a `name` and a `password`, or with a NUL in its code, gets 400; any other bad code gets 403; and only then are the name and the password judged. A refused join leaves its code good.
-- An invitation can't be listed or withdrawn. A repeat of `POST /invitations` with its idempotency key gets 409 `already_done`, since the code isn't stored.
+- An invitation can't be listed, and only a new admin ends it early. A repeat of `POST /invitations` with its idempotency key gets 409 `already_done`, since the code isn't stored.
 - Anyone may leave a team, except its last manager.
 - Accounts and teams are never deleted. The operator answers for whom they invite.
 - To someone outside a team, it's as if it didn't exist: a well-formed request under its path gets a 404.

@@ -73,6 +73,15 @@ curl -s localhost:8080/join -d "name=ann&password=ann+password&code=$code"
 api /teams/$team/members -d '{"name":"ann","role":"member"}'
 ```
 
+## Replace the admin
+If the admin's password is lost or has leaked, restart with an `ADMIN_NAME` that no account has, and an `ADMIN_PASSWORD` for it. **A new `ADMIN_PASSWORD` alone does nothing.**
+```sh
+ADMIN_NAME=keeper ADMIN_PASSWORD='keeper password' tmp/main
+```
+Every earlier admin then becomes an ordinary account, even in sessions that are open, and all unused invitations stop working. Teams, their people and approvals stay, so check what the old admin did. Its password still logs in, and it keeps its place in any team.
+
+A start changes none of this if `ADMIN_NAME` is unset or is any account's name, including an earlier admin's. Nor does it if the new name or password isn't valid: the server logs a warning and runs on. So log in as the new admin to be sure. Earlier releases kept the old admin beside a new one, and it takes one more new name to end that.
+
 ## The API
 Send a session's token or a team's key as a bearer token. A key works only where it's listed.
 
@@ -151,14 +160,14 @@ A section *allows* a load if the loaded wagon, with its weight spread evenly, is
 **Proved** of every change to the stored data (src/state.stet):
 - Only an approved track owner's people change its routes, and only a team's people change its wagon types.
 - A route or a wagon type is only edited from its current revision, and the edit adds one to it. That trusts the handler to pass on the `revision` that was sent. Deleting either takes no revision, so it can undo a change that its sender hasn't seen.
-- Only a caller with the admin's role approves a track owner, or withdraws that.
+- Only a caller with the admin's role approves a track owner, or withdraws that. No account's role is ever changed to the admin's (src/main.stet).
 - Only a manager changes who is in a team, except that its founder takes the first seat and anyone may leave. A team is never removed.
 
 **Proved** of keys (src/main.stet, src/team_keys.stet): no route that lets a key in can write, and only a team's managers make, list or revoke its keys. Anyone else who asks for one is refused before the team's keys are counted.
 
 **Checked at run time:** the ranges of the figures, that bands loosen, that section names differ, that new ones fit in a path, the quotas, and that a team keeps a manager.
 
-**Only tested:** that allowed changes are accepted, including a lower limit for a section of any accepted name, or when memory is full ([REVIEWS.md](REVIEWS.md) has a case where that fails); that a stale edit's refusal is a 409, and a repeat gets the first reply; that a withdrawn owner's routes aren't listed or shown; that the admin's role goes to the account in `ADMIN_NAME` and not to those who sign up; that making a key needs the password; and that a key stops working once it's revoked.
+**Only tested:** that allowed changes are accepted, including a lower limit for a section of any accepted name, or when memory is full ([REVIEWS.md](REVIEWS.md) has a case where that fails); that a stale edit's refusal is a 409, and a repeat gets the first reply; that a withdrawn owner's routes aren't listed or shown; that the admin's role goes to a new account in `ADMIN_NAME` and not to those who sign up; that a new admin ends the earlier ones' rights and the unused invitations, over drawn sequences of starts and in crashes; that making a key needs the password; and that a key stops working once it's revoked.
 
 ### Other teams' wagon types
 **Proved** (src/access.stet, src/privacy.stet):

@@ -6,6 +6,7 @@ limits src/main.stet
   may read $BACKUP_SENT
   // `including` lets an operator link a subfolder to another disk, which they name in MORE_DATA.
   may edit ($DATA or data) including $MORE_DATA
-  // These would take a change out of the proofs of `State.rules`, make it count as someone else's,
-  // or give someone the admin's role.
-  nobody may use saved_state.Tx.skip_proof, saved_state.Tx.act_for, members.set_role
+  // These would take a change out of the proofs of `State.rules`, or make it count as someone else's.
+  nobody may use saved_state.Tx.skip_proof, saved_state.Tx.act_for
+  // A role only changes when a new admin takes over.
+  only src/admin may use members.set_role, members.allowed_by_app

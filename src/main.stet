@@ -13,6 +13,7 @@ import server/private_rows
 import server/saved_state
 import ./access
 import ./accounts
+import ./admin
 import ./invitations
 import ./planning
 import ./privacy
@@ -49,6 +50,9 @@ claim never uses members.sign_up_and_log_in except [accounts.join]
 claim never uses members.sign_up_as_guest
 claim never uses members.sign_up_by_name
 claim never uses members.sign_up_with_identity
+
+// Nobody is promoted, so the admin's role only comes from the settings.
+claim before members.set_role(_, _, role, _, _) { role == 0 }
 
 // A key changes nothing. That takes this claim and the two in the functions that it lists.
 claim never uses http.Router.with except [add_routes_without_keys, add_key_routes]
@@ -100,7 +104,7 @@ fn main() {
   // Check the settings first, since opening the data may upgrade it, and that can't be undone.
   http_config.validate(host)
   with saved_state.Store = database.open() {
-    members.add_admin_from_env("ADMIN_NAME", "ADMIN_PASSWORD", database, role: admin_role)
+    admin.add_from_env()
     cores.each(config.core_count(port), _ => {
       http.serve(
         host,

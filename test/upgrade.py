@@ -2,16 +2,22 @@
 """Starts the built server on data that was saved with the types in saved/0003.
 
 In that data, Ola's team has the route Branch and two wagon types, and Boxcar has been edited once.
+Both "admin" and "keeper" are admins.
 """
 import pathlib
 import shutil
 
 from service import call, server
 
+
+def log_in(name):
+    return call(200, "POST", "/login", body={"name": name, "password": f"{name} password"})["token"]
+
+
 shutil.unpack_archive(pathlib.Path(__file__).with_name("saved_at_0003.tar.gz"))
 
 with server(DATA="data"):
-    ola = call(200, "POST", "/login", body={"name": "ola", "password": "ola password"})["token"]
+    ola = log_in("ola")
     team = "/teams/" + call(200, "GET", "/teams", ola)["items"][0]["id"]
     route_id = call(200, "GET", "/routes", ola)["items"][0]["id"]
 
@@ -25,6 +31,14 @@ with server(DATA="data"):
     corrected = call(200, "PUT", f"{team}/wagon-types/{boxcar_id}", ola, boxcar | {"tare_kg": 23000})
     assert corrected["revision"] == 2
 
-with server(DATA="data"):
+    earlier_admins = [log_in("admin"), log_in("keeper")]
+    for token in earlier_admins:
+        call(201, "POST", "/invitations", token)
+
+with server(DATA="data", ADMIN_NAME="warden", ADMIN_PASSWORD="warden password"):
+    call(201, "POST", "/invitations", log_in("warden"))
+    for token in earlier_admins:
+        call(403, "POST", "/invitations", token)
+
     assert call(200, "GET", f"{team}/wagon-types/{boxcar_id}", ola) == corrected
     assert call(200, "GET", question, ola)["payload_kg"] == 57000
