@@ -1569,6 +1569,26 @@ test "whatever fails during a join, its code is used up if and only if it made t
   })
 }
 
+test "a manager adds someone who joined under an email address, and changes their role"
+    with scenarios {
+  with_server(() => {
+    trip = plan_branch_trip()
+    (ola, path) = (trip.planners.manager, "{trip.planners.path}/members")
+    for name in ["ann@rail.example", "ann@quarry", "bo@"] {
+      person = as_user(name).with_login(join(name, invite()))
+      for role in ["member", "manager"] {
+        added = ola.post(path, json.object().put("name", name).put("role", role).finish())
+        expect added.status() == 200 and added.text_at("name") == name
+        expect person.get("/teams").text_at("items.0.role") == role
+        expect person.get(trip.path("payload", 100)).int_at("payload_kg") == 58_300
+      }
+    }
+
+    expect is_refusal(join("ann@rail.example", invite()), 409, "taken")
+    expect ola.post(path, `{"name":"nobody@rail.example","role":"member"}`).status() == 400
+  })
+}
+
 test "a code works until its `expires_at`, and not at it" with scenarios {
   with_server(() => {
     invitations = List.filled_by(2, _ => admin().post("/invitations", ""))
@@ -1612,8 +1632,10 @@ test "a start that makes no new admin changes nobody's rights, password or invit
     with scenarios {
   with_server(() => {
     (ola, open_session, code) = (sign_up("ola"), admin(), invite())
+    expect join("cy@rail.example", invite()).status() == 200
     for (name, password) in [
       ("ola", "other password"),
+      ("cy@rail.example", "other password"),
       ("", "other password"),
       ("admin", "other password"),
       ("ADMIN", "other password"),

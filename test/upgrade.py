@@ -2,7 +2,7 @@
 """Starts the built server on data that was saved with the types in saved/0003.
 
 In that data, Ola's team has the route Branch and two wagon types, and Boxcar has been edited once.
-Both "admin" and "keeper" are admins.
+Both "admin" and "keeper" are admins, and cy@rail.example is in no team.
 """
 import pathlib
 import shutil
@@ -30,6 +30,9 @@ with server(DATA="data"):
     assert call(200, "GET", question, ola)["payload_kg"] == 58300
     corrected = call(200, "PUT", f"{team}/wagon-types/{boxcar_id}", ola, boxcar | {"tare_kg": 23000})
     assert corrected["revision"] == 2
+
+    call(200, "POST", f"{team}/members", ola, {"name": "cy@rail.example", "role": "member"})
+    assert call(200, "GET", question, log_in("cy@rail.example"))["payload_kg"] == 57000
 
     earlier_admins = [log_in("admin"), log_in("keeper")]
     for token in earlier_admins:
