@@ -72,6 +72,7 @@ curl -s localhost:8080/join -d "name=ann&password=ann+password&code=$code"
 # They can then found a team, or a manager can add them to one.
 api /teams/$team/members -d '{"name":"ann","role":"member"}'
 ```
+A name may be an email address, but it's only a name: **nothing checks whose address it is.** So ask someone which name they joined under before you add it.
 
 ## Replace the admin
 If the admin's password is lost or has leaked, restart with an `ADMIN_NAME` that no account has, and an `ADMIN_PASSWORD` for it. **A new `ADMIN_PASSWORD` alone does nothing.**

@@ -53,11 +53,12 @@ fn list_members(caller: SignedIn<Text>, team: Str, wanted: Wanted) -> Page<Membe
 
 data NewMember is Json { name: Text, role: Role }
 
-// Adds someone by the name of their account, or changes their role.
+// Adds someone by the name of their account, or changes their role. An email address is only a
+// name here, and is never confirmed, so `by_name` wouldn't find it.
 fn set_member(caller: SignedIn<Text>, request: Request, team: Str, new: NewMember) -> Response {
   database.write(request, caller, (state, tx) => {
     viewer = access.writer_for(state, tx, team, :manage)
-    account = error.check_field("name", tx.members.by_name(new.name), "isn't an account's name")
+    account = error.check_field("name", tx.members.any_by_name(new.name), "isn't an account's name")
     if state.seats.get(viewer.key(account.id)) == :manager and new.role != :manager {
       tx.withhold_stored_responses(account.id)
     }
