@@ -1,0 +1,49 @@
+"""A server that Ola's team shares with Eve, who is a track owner too and fills its memory."""
+from service import call, join, largest_section, longest_name, send
+
+
+def spur_limits(axle_kg):
+    return {"bands": [{"up_to_kmh": 120, "max_axle_kg": axle_kg}], "max_kg_per_metre": 8000}
+
+
+def branch(axle_kg, more_sections=()):
+    return {"name": "Branch", "sections": [{"name": "Spur"} | spur_limits(axle_kg), *more_sections]}
+
+
+def boxcar(tare_kg):
+    return {"name": "Boxcar", "tare_kg": tare_kg, "axles": 4, "length_mm": 14040}
+
+
+class Crowded:
+    def __init__(self, more_sections=()):
+        self.admin = call(200, "POST", "/login", body={"name": "admin", "password": "admin password"})["token"]
+        self.ola, self.eve = join(self.admin, "ola"), join(self.admin, "eve")
+        self.eves_teams = [self.found_track_owner(self.eve) for _ in range(20)]
+
+        team = self.found_track_owner(self.ola)
+        route_id = call(201, "POST", f"{team}/routes", self.ola, branch(20000, more_sections))["id"]
+        wagon_id = call(201, "POST", f"{team}/wagon-types", self.ola, boxcar(21700))["id"]
+        self.route, self.wagon = f"{team}/routes/{route_id}", f"{team}/wagon-types/{wagon_id}"
+        self.question = f"{team}/payload?route={route_id}&wagon_type={wagon_id}&speed_kmh=100"
+
+    def found_track_owner(self, token):
+        team_id = call(201, "POST", "/teams", token, {"name": "Rail"})["id"]
+        call(200, "PUT", f"/track-owners/{team_id}", self.admin)
+        return f"/teams/{team_id}"
+
+    def payload(self):
+        return call(200, "GET", self.question, self.ola)["payload_kg"]
+
+    def add_until_refused(self, kind, body):
+        """Returns the refusal's status. At a team's quota, Eve goes on to her next team."""
+        for team in self.eves_teams:
+            while (status := send("POST", f"{team}/{kind}", self.eve, body)[0]) == 201:
+                pass
+            if status != 409:
+                return status
+
+    def fill(self):
+        for size in (300, 30):
+            ballast = {"name": "Ballast", "sections": [largest_section(n) for n in range(size)]}
+            assert self.add_until_refused("routes", ballast) in (503, 507)
+        assert self.add_until_refused("wagon-types", boxcar(1) | {"name": longest_name(0)}) == 507
