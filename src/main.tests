@@ -2,13 +2,14 @@
 import csv
 import format
 import json { Json }
+import runtime
 import tasks
 import time
 import server/access_test { Customer }
 import server/request_search
 import server/scenarios { TestClient, anonymous, as_user, kill, start, wait }
 import server/two_worlds
-import ./figures { Band, LimitKg, Name, Section, Train, Wagon }
+import ./figures { Band, LimitKg, Name, Section, TareKg, Train, Wagon }
 import ./plain_answer { PlainAnswer }
 import ./plain_plan { PlainPlan, PlainRow, PlainSlowing }
 import ./valley
@@ -1358,6 +1359,55 @@ test "a change to any one figure ends the answers that came from it" with scenar
       :restart,
     ],
   )
+}
+
+// Each way to correct a figure.
+type Correction = section_limit(LimitKg) | route_limit(LimitKg) | tare(TareKg)
+
+fn Trip.correct(self, by: TestClient, revision: Int, correction: Correction) -> scenarios.Reply {
+  team = Crew { ..@owner, manager: by }
+  match correction {
+    :section_limit(kg) => team.set_limits(@route, revision, one_band("Spur", kg))
+    :route_limit(kg) => team.replace_route(@route, revision, [one_band("Spur", kg)])
+    :tare(kg) => @replace_wagon(by, revision, hopper(kg, "Boxcar"))
+  }
+}
+
+data Attempt { correction: Correction, has_key: Bool, is_full: Bool, is_full_at_repeat: Bool }
+
+test "a correction is saved just once, with or without a key, and however full memory is" (
+  attempts: [Attempt; 6],
+) with scenarios {
+  set_time_limit(120s)
+  with_server(() => {
+    trip = plan_branch_trip()
+    for i, attempt in attempts {
+      Attempt { correction, has_key, is_full, is_full_at_repeat } = attempt
+      (path, field, kg) = match correction {
+        :section_limit(kg) | :route_limit(kg) =>
+          ("/routes/{trip.route}", "sections.0.bands.0.max_axle_kg", Int(kg))
+        :tare(kg) => (trip.wagon_path(), "tare_kg", Int(kg))
+      }
+
+      ola = trip.owner.manager
+      sender = if has_key { ola.with_header("idempotency-key", "k{i}") } else { ola }
+      revision = ola.get(path).int_at("revision")
+      runtime.simulate_memory_shortage(is_full)
+      first = trip.correct(sender, revision, correction)
+      expect first.status() == 200
+
+      runtime.simulate_memory_shortage(is_full_at_repeat)
+      repeat = trip.correct(sender, revision, correction)
+      if has_key and not is_full and not is_full_at_repeat {
+        expect repeat.body == first.body
+      } else {
+        expect is_refusal(repeat, 409, "stale_revision")
+      }
+
+      saved = ola.get(path)
+      expect saved.int_at("revision") == revision + 1 and saved.int_at(field) == kg
+    }
+  })
 }
 
 fn ask_for_key(client: TestClient, team: Crew) -> scenarios.Reply {
