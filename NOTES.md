@@ -20,6 +20,7 @@ None.
 14. `stepped_payload_kg` is always a whole number of steps, is never negative, and is less than one step from `payload_kg`. It's rounded down, even if the multiple above is nearer.
 15. A step changes nothing else in the answer, not even `computed_at`.
 16. Once a start has made a new admin, no earlier admin invites anyone or says who is a track owner, and no earlier invitation works.
+17. A full server doesn't stop a track owner from lowering a limit, or a team from correcting a wagon type's figures, with or without an idempotency key.
 
 ## Other rules
 - In the payload answer and the limits sheet, a speed above a section's fastest band is `unusable`, limited by `speed`. Only a run plan slows the train for it.
@@ -41,5 +42,6 @@ None.
 - Someone who may not change a wagon type is refused for that before its `revision` is looked at, even if there's none. A replacement adds one to the revision even if it changes nothing else. Deleting a wagon type needs no revision.
 - A stored section whose name doesn't fit in a path still counts in answers. To change its limits, its owner replaces the route, and has to rename it then.
 - When the server's memory is full, a write that adds data gets a 507, or a 503 if it's large. A track owner can still change a route's limits, unless that adds more than about 1 KB to the route. For the largest route, that takes a memory limit of 256 MB or more.
+- While memory is full, an edit of a route or a wagon type ignores its idempotency key. So a repeat gets 409 `stale_revision` in place of the first reply if memory is full then, or was at first.
 - Reused answers and plans share one cache in memory, so one is also worked out again after a restart, or if the cache was full.
 - Reuse goes by a wagon type's figures, and not its id, name or revision. So if an edit is undone, or two of a team's wagon types have the same figures, an answer or a plan can have the earlier `computed_at`.

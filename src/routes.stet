@@ -7,6 +7,7 @@ import server/verbs { Verbs }
 import ./access
 import ./figures { Bands, LimitKg, Name, Section, Sections }
 import ./paging { Page, Wanted }
+import ./room
 import ./state { database, Route, SeenRevision, State }
 import ./track_owners { TrackOwner }
 
@@ -85,7 +86,7 @@ fn replace_one(
   id: Str,
   body: Replacement,
 ) -> Response {
-  database.write(request, caller, (state, tx) => {
+  database.write(request, room.editor(caller), (state, tx) => {
     current = access.track_owner_for(state, tx, team).route(state, id)
     body.revision.check_is(current.revision)
 
@@ -106,7 +107,7 @@ fn set_limits(
   name: http.WithSlashes,
   limits: Limits,
 ) -> Response {
-  database.write(request, caller, (state, tx) => {
+  database.write(request, room.editor(caller), (state, tx) => {
     current = access.track_owner_for(state, tx, team).route(state, id)
     limits.revision.check_is(current.revision)
 

@@ -133,11 +133,12 @@ fn State.acts_for_track_owner(self, user_id: Str, team: Str) -> Bool {
 pub State is saved_state.Stored {
   keeps_members = true
 
-  // Other teams can fill the server, and that mustn't stop a limit from being lowered. So a
-  // change to a stored route may use the room that the store keeps in reserve.
+  // Other teams can fill the server, and that mustn't stop a figure from being corrected. So a
+  // change to a stored route or wagon type may use the room that the store keeps in reserve.
   fn add_to_change(before: State, edit after: State, edit tx: Tx) {
-    leaves_routes_alone = after.routes.all_old_rows(before.routes, _ => false)
-    if not leaves_routes_alone { tx.allow_when_full() }
+    leaves_figures_alone = after.routes.all_old_rows(before.routes, _ => false)
+      and after.wagon_types.all_old_rows(before.wagon_types, _ => false)
+    if not leaves_figures_alone { tx.allow_when_full() }
   }
 
   fn rules(before: State, after: State, edit tx: Tx) {

@@ -10,6 +10,7 @@ import server/verbs { Verbs }
 import ./access
 import ./figures { Axles, LengthMm, Name, TareKg, Wagon }
 import ./paging { Page, Wanted }
+import ./room
 import ./state { database, SeenRevision, State, WagonType }
 
 pub fn add_key_routes(edit router: http.Router<Text>) {
@@ -124,7 +125,7 @@ fn replace_one(
   id: Str,
   new: Replacement,
 ) -> Response {
-  database.write(request, caller, (state, tx) => {
+  database.write(request, room.editor(caller), (state, tx) => {
     http.json_of(200, overwrite(edit state, tx, team, id, new))
   })
 }
