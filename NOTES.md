@@ -1,7 +1,7 @@
 # Notes
 
 ## Open questions about the spec
-None.
+- **Is it acceptable that the server counts as full at 58% of its memory limit, and not 75%?** The ticket on five faults asks that the largest route's limits can be lowered on a full server, and allows a higher memory limit for that. But with data up to 75%, even 1 GB sometimes refused it. So the server keeps more memory free, and the rule holds at 256 MB. The same data now needs a limit that's about 30% higher.
 
 ## Rules that must always hold
 1. The payload, exact or in steps, never exceeds what any section allows at the chosen speed.
@@ -41,7 +41,7 @@ None.
 - An edit from a stale revision gets its 409 even if the change in between was to another section, or removed this one. Someone who may not change the route is refused for that first. Deleting a route needs no revision.
 - Someone who may not change a wagon type is refused for that before its `revision` is looked at, even if there's none. A replacement adds one to the revision even if it changes nothing else. Deleting a wagon type needs no revision.
 - A stored section whose name doesn't fit in a path still counts in answers. To change its limits, its owner replaces the route, and has to rename it then.
-- When the server's memory is full, a write that adds data gets a 507, or a 503 if it's large. A track owner can still change a route's limits, unless that adds more than about 1 KB to the route. For the largest route, that takes a memory limit of 256 MB or more.
+- On a full server, a new team, team member, key, route or wagon type gets a 507, and so does a change of role with an idempotency key. Replacing a route or a wagon type may add up to 1 KB to it, or nothing once 62% of the memory limit is used. An edit of one section may always add bands.
 - While memory is full, an edit of a route or a wagon type ignores its idempotency key. So a repeat gets 409 `stale_revision` in place of the first reply if memory is full then, or was at first.
 - Reused answers and plans share one cache in memory, so one is also worked out again after a restart, or if the cache was full.
 - Reuse goes by a wagon type's figures, and not its id, name or revision. So if an edit is undone, or two of a team's wagon types have the same figures, an answer or a plan can have the earlier `computed_at`.

@@ -83,6 +83,11 @@ Every earlier admin then becomes an ordinary account, even in sessions that are 
 
 A start changes none of this if `ADMIN_NAME` is unset or is any account's name, including an earlier admin's. Nor does it if the new name or password isn't valid: the server logs a warning and runs on. So log in as the new admin to be sure. Earlier releases kept the old admin beside a new one, and it takes one more new name to end that.
 
+## When memory is full
+The data is kept in memory. `STET_MEMORY` sets the limit, as in `STET_MEMORY=1G`, and otherwise it's the container's or the machine's. **The server is full at 58% of that,** and new data then gets a 507. The rest is kept free, so that a track owner can still lower a limit, and a team can still correct a wagon type, with or without an `Idempotency-Key`. For the largest route, that takes a limit of **256 MB** or more.
+
+Earlier releases stored data up to 75%. If the data already takes more than 58%, raise the limit, or an edit of a large route may still be refused. Bands that are added to existing sections come out of the free memory too, though it takes tens of thousands of such edits to matter.
+
 ## The API
 Send a session's token or a team's key as a bearer token. A key works only where it's listed.
 
@@ -168,7 +173,7 @@ A section *allows* a load if the loaded wagon, with its weight spread evenly, is
 
 **Checked at run time:** the ranges of the figures, that bands loosen, that section names differ, that new ones fit in a path, the quotas, and that a team keeps a manager.
 
-**Only tested:** that allowed changes are accepted, including a lower limit for a section of any accepted name, or when memory is full ([REVIEWS.md](REVIEWS.md) has a case where that fails); that a stale edit's refusal is a 409, and a repeat gets the first reply; that a withdrawn owner's routes aren't listed or shown; that the admin's role goes to a new account in `ADMIN_NAME` and not to those who sign up; that a new admin ends the earlier ones' rights and the unused invitations, over drawn sequences of starts and in crashes; that making a key needs the password; and that a key stops working once it's revoked.
+**Only tested:** that allowed changes are accepted, including a lower limit for a section of any accepted name; that a full server takes a lower limit or a corrected wagon type, and takes it once (slow/crowd_out.py tries that after other ways to fill it); that a stale edit's refusal is a 409, and a repeat gets the first reply; that a withdrawn owner's routes aren't listed or shown; that the admin's role goes to a new account in `ADMIN_NAME` and not to those who sign up; that a new admin ends the earlier ones' rights and the unused invitations, over drawn sequences of starts and in crashes; that making a key needs the password; and that a key stops working once it's revoked.
 
 ### Other teams' wagon types
 **Proved** (src/access.stet, src/privacy.stet):

@@ -1410,6 +1410,47 @@ test "a correction is saved just once, with or without a key, and however full m
   })
 }
 
+test "a full server stores nothing new, but takes another band, a repeat and a removal"
+    with scenarios {
+  with_server(() => {
+    trip = plan_branch_trip()
+    (team, ola) = (trip.owner, trip.owner.manager)
+    ((_, seat), outsider) = (team.add("mia", "manager"), sign_up("cy"))
+    repeater = ola.with_header("idempotency-key", "k")
+    added = repeater.post("{team.path}/wagon-types", hopper())
+    runtime.simulate_memory_shortage(true)
+
+    demotion = `{"name":"mia","role":"member"}`
+    for reply in [
+      ola.post("/teams", `{"name":"Freight"}`),
+      ola.post("{team.path}/members", `{"name":"cy","role":"member"}`),
+      ola.with_header("idempotency-key", "new").post("{team.path}/members", demotion),
+      ask_for_key(ola, team),
+      ola.post("{team.path}/routes", coast([section("Plain")])),
+      ola.post("{team.path}/wagon-types", hopper()),
+      team.replace_route(trip.route, revision: 1, [section("Spur"), section("Plain")]),
+      trip.replace_wagon(ola, revision: 1, hopper(21_700, "Boxcar B")),
+    ] {
+      expect is_refusal(reply, 507, "memory")
+    }
+
+    expect outsider.post("{team.path}/wagon-types", hopper()).status() == 404
+    expect team.set_limits(trip.route, revision: 1, section("Spur", 15_000)).status() == 200
+    expect repeater.post("{team.path}/wagon-types", hopper()).body == added.body
+    expect ola.post("{team.path}/members", demotion).status() == 200
+    expect ola.delete(seat).status() == 204
+  })
+}
+
+test "the admin can be replaced on a full server" with scenarios {
+  with_server(() => {
+    old_admin = admin()
+    runtime.simulate_memory_shortage(true)
+    start_with_admin("keeper")
+    expect old_admin.post("/invitations", "").status() == 403
+  })
+}
+
 fn ask_for_key(client: TestClient, team: Crew) -> scenarios.Reply {
   client.post("{team.path}/keys", "label=planner&password={client.name}+password", :form)
 }

@@ -8,6 +8,7 @@ import server/private_rows { Private }
 import server/saved_state { Tx }
 import ./paging { Page, Wanted }
 import ./planning { Choice, Chosen }
+import ./room { Room }
 import ./state { State, WagonType }
 import ./wagon_types { Replacement, WagonTypeBody, WagonTypeResponse }
 
@@ -78,13 +79,13 @@ pub fn reads_reveal_nothing(
   proof_only(identical(before, after))
 }
 
-pub type Write = create(WagonTypeBody) | replace(Replacement) | delete
+pub type Write = create(WagonTypeBody, Room) | replace(Replacement, Room) | delete
 
 fn Write.outcome(self, edit state: State, tx: Tx, team: Str, id: Str) -> Outcome {
   {
     match self {
-      :create(body) => Outcome.shown(wagon_types.add(edit state, tx, team, id, body))
-      :replace(body) => :shown(wagon_types.overwrite(edit state, tx, team, id, body))
+      :create(body, left) => Outcome.shown(wagon_types.add(edit state, tx, left, team, id, body))
+      :replace(body, left) => :shown(wagon_types.overwrite(edit state, tx, left, team, id, body))
       :delete => {
         wagon_types.remove(edit state, tx, team, id)
         :deleted

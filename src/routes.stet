@@ -68,13 +68,21 @@ fn fits_in_path(name: Str) -> Bool {
 data NewRoute is Json { name: Name, sections: NewSections }
 
 fn create(caller: SignedIn<Text>, request: Request, team: Str, new: NewRoute) -> Response {
+  room_left = room.left()
   database.write(request, caller, (state, tx) => {
     owner = access.track_owner_for(state, tx, team)
+    room_left.check_addition()
+
     id = tx.new_id()
     route = Route(owner.team, new.name, new.sections)
     state.routes.insert(id, route)
     Created(summary(state, id, route)).respond()
   })
+}
+
+// Counts each text's bytes, and 8 for each number.
+fn stored_bytes(route: Route) -> Int {
+  route.name.size + route.sections.sum(section => section.name.size + 8 + 16 * section.bands.size)
 }
 
 data Replacement is Json { revision: SeenRevision, name: Name, sections: NewSections }
@@ -86,11 +94,13 @@ fn replace_one(
   id: Str,
   body: Replacement,
 ) -> Response {
-  database.write(request, room.editor(caller), (state, tx) => {
+  room_left = room.left()
+  database.write(request, room_left.editor(caller), (state, tx) => {
     current = access.track_owner_for(state, tx, team).route(state, id)
     body.revision.check_is(current.revision)
 
     route = current.revised(body.revision, body.name, body.sections)
+    room_left.check_growth(stored_bytes(route) - stored_bytes(current))
     state.routes.put(id, route)
     http.json_of(200, summary(state, id, route))
   })
@@ -98,7 +108,8 @@ fn replace_one(
 
 data Limits is Json { revision: SeenRevision, bands: Bands, max_kg_per_metre: LimitKg }
 
-// Changes the limits of one section, and leaves the others as they are.
+// Changes the limits of one section, and leaves the others as they are. It doesn't check for room,
+// since lowering a limit can take another band, and a section's bands are few.
 fn set_limits(
   caller: SignedIn<Text>,
   request: Request,
@@ -107,7 +118,7 @@ fn set_limits(
   name: http.WithSlashes,
   limits: Limits,
 ) -> Response {
-  database.write(request, room.editor(caller), (state, tx) => {
+  database.write(request, room.left().editor(caller), (state, tx) => {
     current = access.track_owner_for(state, tx, team).route(state, id)
     limits.revision.check_is(current.revision)
 

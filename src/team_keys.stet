@@ -6,6 +6,7 @@ import server/http { Request, Response, SignedIn }
 import server/members
 import server/verbs { Verbs }
 import ./access
+import ./room
 import ./state { database }
 
 pub fn add_routes(edit router: http.Router<Text>) {
@@ -27,6 +28,7 @@ fn create(caller: SignedIn<Text>, request: Request, team: Str) -> Response {
 
   _ = access.viewer_for(database.state(), caller, team, :manage)
   (password, label) = (account.password_if_sent(request), account.text_in(request, "label"))
+  room_left = room.left()
   api_keys.create(
     request,
     caller,
@@ -40,6 +42,7 @@ fn create(caller: SignedIn<Text>, request: Request, team: Str) -> Response {
       claim if succeeds { state.seats.row((team, tx.user_id)) == :manager }
 
       _ = access.writer_for(state, tx, team, :manage)
+      room_left.check_addition()
       http.json_of(201, key)
     },
     rights: :team(team),

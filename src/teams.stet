@@ -6,6 +6,7 @@ import server/verbs { Verbs }
 import ./access
 import ./figures { Name }
 import ./paging { Page, Wanted }
+import ./room
 import ./state { database, Role, Team }
 
 pub fn add_routes(edit router: http.Router<Text>) {
@@ -20,7 +21,9 @@ data NewTeam is Json { name: Name }
 data TeamResponse is Json { id: Text, name: Text, role: Role }
 
 fn create(caller: SignedIn<Text>, request: Request, new: NewTeam) -> Response {
+  room_left = room.left()
   database.write(request, caller, (state, tx) => {
+    room_left.check_addition()
     id = tx.new_id()
     state.teams.insert(id, Team { name: new.name, founder: tx.user_id })
     state.seats.insert((id, tx.user_id), :manager)
@@ -56,9 +59,12 @@ data NewMember is Json { name: Text, role: Role }
 // Adds someone by the name of their account, or changes their role. An email address is only a
 // name here, and is never confirmed, so `by_name` wouldn't find it.
 fn set_member(caller: SignedIn<Text>, request: Request, team: Str, new: NewMember) -> Response {
+  (room_left, stores_key) = (room.left(), request.header("idempotency-key") is not none)
   database.write(request, caller, (state, tx) => {
     viewer = access.writer_for(state, tx, team, :manage)
     account = error.check_field("name", tx.members.any_by_name(new.name), "isn't an account's name")
+    if stores_key or not state.seats.has(viewer.key(account.id)) { room_left.check_addition() }
+
     if state.seats.get(viewer.key(account.id)) == :manager and new.role != :manager {
       tx.withhold_stored_responses(account.id)
     }

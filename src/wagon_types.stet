@@ -10,7 +10,7 @@ import server/verbs { Verbs }
 import ./access
 import ./figures { Axles, LengthMm, Name, TareKg, Wagon }
 import ./paging { Page, Wanted }
-import ./room
+import ./room { Room }
 import ./state { database, SeenRevision, State, WagonType }
 
 pub fn add_key_routes(edit router: http.Router<Text>) {
@@ -99,20 +99,24 @@ pub fn find(
 }
 
 fn create(caller: SignedIn<Text>, request: Request, team: Str, body: WagonTypeBody) -> Response {
+  room_left = room.left()
   database.write(request, caller, (state, tx) => {
     id = tx.new_id()
-    Created(add(edit state, tx, team, id, body)).respond()
+    Created(add(edit state, tx, room_left, team, id, body)).respond()
   })
 }
 
 pub fn add(
   edit state: State,
   tx: Tx,
+  room_left: Room,
   team: Str,
   id: Str,
   body: WagonTypeBody,
 ) -> WagonTypeResponse {
   viewer = access.writer_for(state, tx, team, :record)
+  room_left.check_addition()
+
   row = WagonType(body.name, body.wagon())
   state.wagon_types.insert(viewer.key(id), Private(viewer.team(), row))
   response_for(id, row)
@@ -125,14 +129,16 @@ fn replace_one(
   id: Str,
   new: Replacement,
 ) -> Response {
-  database.write(request, room.editor(caller), (state, tx) => {
-    http.json_of(200, overwrite(edit state, tx, team, id, new))
+  room_left = room.left()
+  database.write(request, room_left.editor(caller), (state, tx) => {
+    http.json_of(200, overwrite(edit state, tx, room_left, team, id, new))
   })
 }
 
 pub fn overwrite(
   edit state: State,
   tx: Tx,
+  room_left: Room,
   team: Str,
   id: Str,
   new: Replacement,
@@ -143,6 +149,7 @@ pub fn overwrite(
   seen.check_is(current.revision)
 
   row = WagonType.revised(seen, new.body.value.name, new.body.value.wagon())
+  room_left.check_growth(row.name.size - current.name.size)
   state.wagon_types.put(viewer.key(id), Private(viewer.team(), row))
   response_for(id, row)
 }

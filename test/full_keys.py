@@ -1,7 +1,7 @@
 #!/usr/bin/env python3
 """Checks that a busy tool can still lower a limit and raise a tare when memory is full."""
 from crowded import Crowded, boxcar, spur_limits
-from service import call, server
+from service import call, send, server
 
 with server(STET_MEMORY="256M"):
     rail = Crowded()
@@ -14,8 +14,9 @@ with server(STET_MEMORY="256M"):
         (f"{rail.route}/sections/Spur", spur_limits(15000) | {"revision": 1}, 38300),
         (rail.wagon, boxcar(23000) | {"revision": 1001}, 37000),
     ]:
-        call(200, "PUT", path, rail.ola, body, idempotency_key=f"to {payload_kg}")
-        call(409, "PUT", path, rail.ola, body, idempotency_key=f"to {payload_kg}")
+        first = call(200, "PUT", path, rail.ola, body, idempotency_key=f"to {payload_kg}")
+        status, reply = send("PUT", path, rail.ola, body, idempotency_key=f"to {payload_kg}")
+        assert reply == first or (status, reply["error"]) == (409, "stale_revision"), reply
         assert rail.payload() == payload_kg
 
 with server(STET_MEMORY="256M"):
