@@ -181,6 +181,6 @@ A section *allows* a load if the loaded wagon, with its weight spread evenly, is
 - When a team adds, changes or deletes a wagon type, outsiders see no difference in their own requests to show, add, replace or delete one. Nor does it change the figures behind their payloads, plans and sheets, or whether those are refused.
 - An outsider who asks for a team's list gets the same refusal whatever is in it. Each item in a team's list is that team's own.
 
-Those proofs are of the functions that the handlers call, and trust the handlers to pass the real caller. They say nothing of timing, or of the cache's room: all teams share that, so a new `computed_at` can show that the server has been busy.
+Those proofs are of the functions that the handlers call, and trust the handlers to pass the real caller. They say nothing of timing, or of the room in memory and in the cache: all teams share that, so a 507 or a new `computed_at` can show that the server has been busy.
 
 **Only tested:** that the paging of a team's own list, its quota, a repeated write and the other routes give nothing away. That test compares what outsiders see with and without a change to a team's wagon types. It has no rail route in it, and doesn't reach the two requests that record or replace one.

@@ -16,6 +16,8 @@ with server():
 
     wagon = {"name": longest_name(0), "tare_kg": BILLION, "axles": 1000, "length_mm": 1_000_000}
     wagon_id = call(201, "POST", f"{team}/wagon-types", ola, wagon)["id"]
+    replaced = call(200, "PUT", f"{team}/wagon-types/{wagon_id}", ola, wagon | {"revision": 1})
+    assert replaced == wagon | {"id": wagon_id, "revision": 2}, replaced
 
     sections = [largest_section(n) for n in range(1000)]
     route = {"name": longest_name(0), "sections": sections}
