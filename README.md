@@ -1,6 +1,6 @@
 # Route Payload Answers
 
-An HTTP service that tells rail freight planners the heaviest load a wagon type can carry over a route at a chosen speed, and which section sets that limit. For a given load, it plans how fast each section may be run. Weights are whole kilograms, lengths millimetres and speeds km/h. [NOTES.md](NOTES.md) has the open questions and the rules.
+An HTTP service that tells rail freight planners the heaviest load a wagon type can carry over a route at a chosen speed, and which section sets that limit. For a given load, it plans how fast each section may be run. Weights are whole kilograms, lengths millimetres and speeds km/h. [NOTES.md](NOTES.md) has the rules.
 
 ## Run it
 ```sh
