@@ -1,10 +1,10 @@
 import ./figures { LimitKg }
-import ./valley
+import ./fixtures { hopper, section, valley }
 
 // The answer for a hopper on a section whose axle limit leaves it this much.
 fn answer_of(payload_kg: LimitKg) -> Answer {
-  wagon = Wagon { ..valley.hopper, axles: 1 }
-  over([valley.section("Spur", 8_000, [(wagon.tare_kg + payload_kg, 100)])], wagon, 100)
+  wagon = Wagon { ..hopper, axles: 1 }
+  over([section("Spur", 8_000, [(wagon.tare_kg + payload_kg, 100)])], wagon, 100)
 }
 
 test "a stepped payload is the multiple at or below the payload" {
@@ -22,5 +22,5 @@ test "a payload isn't rounded up, however near the next multiple is" {
 }
 
 test "an unusable answer has no stepped payload" {
-  expect over(valley.sections, valley.hopper, 100).stepped_payload_kg(500) is none
+  expect over(valley, hopper, 100).stepped_payload_kg(500) is none
 }

@@ -1,10 +1,5 @@
-import ./figures { Band, Name, Sections }
-
-const hopper = Wagon { tare_kg: 22_000, axles: 4, length_mm: 14_040 }
-
-fn section(name: Name, band: Band) -> Section {
-  Section { name, bands: [band], max_kg_per_metre: 8_000 }
-}
+import ./figures { Sections }
+import ./fixtures { hopper, one_band, section }
 
 fn text_of(sections: Sections, wagon: Wagon, speed: SpeedKmh) -> Text {
   var sheet = write(sections, wagon, speed)
@@ -13,9 +8,9 @@ fn text_of(sections: Sections, wagon: Wagon, speed: SpeedKmh) -> Text {
 
 test "each section has a row, with its limits and what they leave for the load" {
   sections = [
-    section("Plain", Band { up_to_kmh: 120, max_axle_kg: 30_000 }),
-    section("Trestle", Band { up_to_kmh: 120, max_axle_kg: 5_000 }),
-    section("Curve", Band { up_to_kmh: 60, max_axle_kg: 20_000 }),
+    one_band("Plain", 30_000),
+    one_band("Trestle", 5_000),
+    section("Curve", 8_000, [(20_000, 60)]),
   ]
 
   expect text_of(copy sections[..], hopper, 100).lines()[1..] == [
@@ -26,8 +21,7 @@ test "each section has a row, with its limits and what they leave for the load" 
 }
 
 test "a section's name can't run as a formula, or break its row" {
-  band = Band { up_to_kmh: 120, max_axle_kg: 20_000 }
-  text = text_of([section("=1+1", band), section("Up, \"fast\"\nline", band)], hopper, 100)
+  text = text_of([one_band("=1+1", 20_000), one_band("Up, \"fast\"\nline", 20_000)], hopper, 100)
   expect csv.decode<Row>(text, ',').map(row => row.section) == ["'=1+1", "Up, \"fast\"\nline"]
 }
 

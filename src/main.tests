@@ -9,10 +9,10 @@ import server/access_test { Customer }
 import server/request_search
 import server/scenarios { TestClient, anonymous, as_user, kill, start, wait }
 import server/two_worlds
-import ./figures { Band, LimitKg, Name, Section, TareKg, Train, Wagon }
+import ./figures { LimitKg, Name, Section, SpeedKmh, TareKg, Train, Wagon }
+import ./fixtures { boxcar, four_axle_wagon, hopper, one_band, section, two_bands, valley }
 import ./plain_answer { PlainAnswer }
 import ./plain_plan { PlainPlan, PlainRow, PlainSlowing }
-import ./valley
 
 fn with_server(scenario: fn()) {
   scenarios.run(main, settings: ["ADMIN_NAME=admin", "ADMIN_PASSWORD=admin password"], scenario)
@@ -54,22 +54,22 @@ fn found_track_owner(name: Str) -> Crew {
   team
 }
 
-fn hopper(tare_kg: Int = 22_000, name: Str = "Hopper") -> Text {
+fn wagon_fields(name: Str, wagon: Wagon) -> json.Writer {
   json.object()
     .put("name", name)
-    .put("tare_kg", tare_kg)
-    .put("axles", 4)
-    .put("length_mm", 14_040)
-    .finish()
+    .put("tare_kg", wagon.tare_kg)
+    .put("axles", wagon.axles)
+    .put("length_mm", wagon.length_mm)
 }
 
-// Makes a new wagon type's body into a replacement's.
-fn from_revision(revision: Int, body: Str) -> Text {
-  "{body.trim_suffix("}")},\"revision\":{revision}}"
+// The body of a request that adds a wagon type, or with a revision, of one that replaces it.
+fn wagon_body(name: Str, wagon: Wagon, revision: Int? = none) -> Text {
+  fields = wagon_fields(name, wagon)
+  if revision is some(seen) { fields.put("revision", seen).finish() } else { fields.finish() }
 }
 
-fn Crew.add_wagon_type(self, body: Str) -> Text {
-  @manager.post("{@path}/wagon-types", body).text_at("id")
+fn Crew.add_wagon_type(self, name: Str, wagon: Wagon) -> Text {
+  @manager.post("{@path}/wagon-types", wagon_body(name, wagon)).text_at("id")
 }
 
 test "a team is founded once for each idempotency key, even across a crash" with scenarios {
@@ -120,9 +120,9 @@ test "a team records, changes and deletes its wagon types, and others can't see 
   with_server(() => {
     (team, other) = (found_team("ann"), found_team("cy"))
     (bo, _) = team.add("bo", "member")
-    id = team.add_wagon_type(hopper())
+    id = team.add_wagon_type("Hopper", hopper)
     path = "{team.path}/wagon-types/{id}"
-    expect bo.put(path, from_revision(1, hopper(23_000))).status() == 200
+    expect bo.put(path, wagon_body("Hopper", four_axle_wagon(23_000), revision: 1)).status() == 200
     expect bo.get(path).int_at("tare_kg") == 23_000
     expect bo.get("{team.path}/wagon-types").json_at("items.0") == bo.get(path).body
 
@@ -130,7 +130,8 @@ test "a team records, changes and deletes its wagon types, and others can't see 
     expect other.manager.get("{other.path}/wagon-types/{id}").status() == 404
 
     expect bo.delete(path).status() == 204
-    expect bo.get(path).status() == 404 and bo.put(path, from_revision(2, hopper())).status() == 404
+    expect bo.get(path).status() == 404
+      and bo.put(path, wagon_body("Hopper", hopper, revision: 2)).status() == 404
   })
 }
 
@@ -139,7 +140,10 @@ test "a wagon type's figures have to be whole, positive and in range" with scena
     team = found_team("ann")
     for (field, good) in [("tare_kg", "22000"), ("axles", "4"), ("length_mm", "14040")] {
       for bad in ["0", "-1", "1.5", "1000000001", "null"] {
-        reply = team.manager.post("{team.path}/wagon-types", hopper().replace(":{good}", ":{bad}"))
+        reply = team.manager.post(
+          "{team.path}/wagon-types",
+          wagon_body("Hopper", hopper).replace(":{good}", ":{bad}"),
+        )
         expect reply.status() == 400 and reply.text_at("field") == field
       }
     }
@@ -160,15 +164,6 @@ test "only the admin approves a track owner, or withdraws that" with scenarios {
   })
 }
 
-// A section that allows 2,000 kg more on each axle at up to 80 km/h than it does at up to 120.
-fn section(name: Str, axle_kg: Int = 20_000, metre_kg: LimitKg = 8_000) -> Section {
-  bands = [
-    Band { up_to_kmh: 120, max_axle_kg: axle_kg },
-    Band { up_to_kmh: 80, max_axle_kg: axle_kg + 2_000 },
-  ]
-  Section { name, bands: copy bands[..], max_kg_per_metre: metre_kg }
-}
-
 fn coast(sections: List<Section>) -> Text {
   json.object().put("name", "Coast").put("sections", sections).finish()
 }
@@ -182,13 +177,14 @@ test "a track owner records a route, which anyone signed in can read and nobody 
   with_server(() => {
     (owner, rival, planner) =
       (found_track_owner("ola"), found_track_owner("rex"), found_team("ann"))
-    id = owner.add_route([section("Plain"), section("Bridge")])
+    id = owner.add_route([two_bands("Plain"), two_bands("Bridge")])
     expect planner.manager.get("/routes").text_at("items.0.owner.name") == "ola rail"
     expect planner.manager.get("/routes/{id}").json_at("sections.1")
-      == json.encode(section("Bridge"))
+      == json.encode(two_bands("Bridge"))
     expect anonymous().get("/routes/{id}").status() == 401
 
-    expect planner.manager.post("{planner.path}/routes", coast([section("Plain")])).status() == 403
+    expect planner.manager.post("{planner.path}/routes", coast([two_bands("Plain")])).status()
+      == 403
     expect rival.manager.delete("{owner.path}/routes/{id}").status() == 404
     expect rival.manager.delete("{rival.path}/routes/{id}").status() == 404
     expect owner.manager.delete("{owner.path}/routes/{id}").status() == 204
@@ -200,8 +196,8 @@ test "a route is refused if it has no sections, repeats a name, or is stricter a
     with scenarios {
   with_server(() => {
     owner = found_track_owner("ola")
-    stricter = coast([section("Plain")]).replace("22000", "19999")
-    for body in [coast([]), coast([section("Plain"), section("Plain")]), stricter] {
+    stricter = coast([two_bands("Plain")]).replace("22000", "19999")
+    for body in [coast([]), coast([two_bands("Plain"), two_bands("Plain")]), stricter] {
       reply = owner.manager.post("{owner.path}/routes", body)
       expect reply.status() == 400 and reply.text_at("field").starts_with("sections")
     }
@@ -225,22 +221,23 @@ fn Crew.replace_route(self, route: Str, revision: Int, sections: List<Section>) 
 test "a route can't be replaced by someone who hasn't seen its latest limits" with scenarios {
   with_server(() => {
     owner = found_track_owner("ola")
-    id = owner.add_route([section("Plain"), section("Up / Down")])
-    expect owner.set_limits(id, revision: 1, section("Up / Down", 18_000)).int_at("revision") == 2
-    expect owner.set_limits(id, revision: 2, section("Tunnel")).status() == 404
+    id = owner.add_route([two_bands("Plain"), two_bands("Up / Down")])
+    expect owner.set_limits(id, revision: 1, two_bands("Up / Down", 18_000)).int_at("revision") == 2
+    expect owner.set_limits(id, revision: 2, two_bands("Tunnel")).status() == 404
 
-    expect owner.replace_route(id, revision: 1, [section("Tunnel")]).status() == 409
+    expect owner.replace_route(id, revision: 1, [two_bands("Tunnel")]).status() == 409
     expect owner.manager.get("/routes/{id}").json_at("sections")
-      == json.encode([section("Plain"), section("Up / Down", 18_000)])
-    expect owner.replace_route(id, revision: 2, [section("Tunnel")]).int_at("revision") == 3
-    expect owner.manager.get("/routes/{id}").json_at("sections") == json.encode([section("Tunnel")])
+      == json.encode([two_bands("Plain"), two_bands("Up / Down", 18_000)])
+    expect owner.replace_route(id, revision: 2, [two_bands("Tunnel")]).int_at("revision") == 3
+    expect owner.manager.get("/routes/{id}").json_at("sections")
+      == json.encode([two_bands("Tunnel")])
   })
 }
 
 test "a section can't be given a name that wouldn't fit in its path" with scenarios {
   with_server(() => {
     owner = found_track_owner("ola")
-    id = owner.add_route([section("Plain")])
+    id = owner.add_route([two_bands("Plain")])
     for (name, path_refusal) in [
       ("Bridge\t", 400),
       ("Up\nline", 400),
@@ -248,10 +245,10 @@ test "a section can't be given a name that wouldn't fit in its path" with scenar
       ("Yard/./Quay", 400),
       ("\u{fffd}", 404),
     ] {
-      expect owner.set_limits(id, revision: 1, section(name)).status() == path_refusal
+      expect owner.set_limits(id, revision: 1, two_bands(name)).status() == path_refusal
       for reply in [
-        owner.manager.post("{owner.path}/routes", coast([section(name)])),
-        owner.replace_route(id, revision: 1, [section(name)]),
+        owner.manager.post("{owner.path}/routes", coast([two_bands(name)])),
+        owner.replace_route(id, revision: 1, [two_bands(name)]),
       ] {
         expect reply.status() == 400 and reply.text_at("field").starts_with("sections")
       }
@@ -262,12 +259,12 @@ test "a section can't be given a name that wouldn't fit in its path" with scenar
 // A name is accepted if and only if a request can reach a section that has it. `planners` isn't a
 // track owner, so it gets a 403 whenever its request reaches the handler.
 fn Crew.check_section_name(self, planners: Crew, route: Str, name: Name) {
-  lowered = section(name, 18_000)
+  lowered = two_bands(name, 18_000)
   revision = @manager.get("/routes/{route}").int_at("revision")
   is_reachable = planners.set_limits(route, revision, lowered).status() == 403
-  expect @manager.post("{@path}/routes", coast([section(name)])).status()
+  expect @manager.post("{@path}/routes", coast([two_bands(name)])).status()
     == if is_reachable { 201 } else { 400 }
-  expect @replace_route(route, revision, [section(name)]).status()
+  expect @replace_route(route, revision, [two_bands(name)]).status()
     == if is_reachable { 200 } else { 400 }
 
   if is_reachable {
@@ -295,7 +292,7 @@ test "whatever a recorded section is called, its limits can be lowered" (drawn: 
   set_time_limit(120s)
   with_server(() => {
     (owner, planners) = (found_track_owner("ola"), found_team("ann"))
-    id = owner.add_route([section("Plain")])
+    id = owner.add_route([two_bands("Plain")])
     for pieces in drawn {
       name = Name.of(pieces.map(piece => piece.text()).join("")) else continue
       owner.check_section_name(planners, id, name)
@@ -307,8 +304,8 @@ test "changes that are made at once to different sections are all kept, if stale
     with scenarios {
   with_server(() => {
     owner = found_track_owner("ola")
-    id = owner.add_route(List.filled_by(3, i => section("S{i}")))
-    lowered = List.filled_by(3, i => section("S{i}", 15_000 + i))
+    id = owner.add_route(List.filled_by(3, i => two_bands("S{i}")))
+    lowered = List.filled_by(3, i => two_bands("S{i}", 15_000 + i))
     revisions = simulate(only: [], () => tasks.map_index(3, i => {
       for revision in 1..=3 {
         reply = owner.set_limits(id, revision, lowered[i])
@@ -326,7 +323,7 @@ test "changes that are made at once to different sections are all kept, if stale
 test "a track owner's routes are hidden while its approval is withdrawn" with scenarios {
   with_server(() => {
     owner = found_track_owner("ola")
-    id = owner.add_route([section("Plain")])
+    id = owner.add_route([two_bands("Plain")])
     expect admin().delete("/track-owners/{owner.id}").status() == 204
     expect owner.manager.get("/routes/{id}").status() == 404
     expect owner.manager.get("/routes").int_at("items.size") == 0
@@ -345,7 +342,7 @@ fn plan_trip(sections: List<Section>) -> Trip {
     owner,
     planners,
     route: owner.add_route(sections),
-    wagon_type: planners.add_wagon_type(hopper()),
+    wagon_type: planners.add_wagon_type("Hopper", hopper),
   }
 }
 
@@ -358,7 +355,7 @@ fn Trip.ask(self, speed: Int) -> scenarios.Reply { @planners.manager.get(@path("
 test "a planner is told the payload and the weakest section, which can change with the speed"
     with scenarios {
   with_server(() => {
-    trip = plan_trip([section("Plain"), section("Bridge", 25_000, metre_kg: 6_000)])
+    trip = plan_trip([two_bands("Plain"), two_bands("Bridge", 25_000, metre_kg: 6_000)])
     for (speed, kg, weakest, limit) in [
       (120, 58_000, "Plain", "axle_load"),
       (81, 58_000, "Plain", "axle_load"),
@@ -373,25 +370,18 @@ test "a planner is told the payload and the weakest section, which can change wi
 
 test "an edit of a section can't undo a lower limit that its sender hasn't seen" with scenarios {
   with_server(() => {
-    trip = plan_trip([section("Bridge")])
+    trip = plan_trip([two_bands("Bridge")])
     owner = trip.owner
-    expect owner.replace_route(trip.route, revision: 1, [section("Bridge", 16_000)]).status() == 200
+    expect owner.replace_route(trip.route, revision: 1, [two_bands("Bridge", 16_000)]).status()
+      == 200
 
     // A colleague changes the limit per metre, and sends the bands as they were at revision 1.
     path = "{owner.path}/routes/{trip.route}/sections/Bridge"
-    var body = json.object().put("bands", section("Bridge").bands).put("max_kg_per_metre", 7_200)
+    var body = json.object().put("bands", two_bands("Bridge").bands).put("max_kg_per_metre", 7_200)
     if each(false, true) { body = body.put("revision", 1) }
     _ = owner.manager.put(path, body.finish())
     expect trip.ask(100).int_at("payload_kg") == 42_000
   })
-}
-
-fn one_band(name: Str, axle_kg: LimitKg, metre_kg: LimitKg = 8_000) -> Section {
-  Section {
-    name,
-    bands: [Band { up_to_kmh: 120, max_axle_kg: axle_kg }],
-    max_kg_per_metre: metre_kg,
-  }
 }
 
 fn is_refusal(reply: scenarios.Reply, status: Int, code: Str) -> Bool {
@@ -465,7 +455,7 @@ test "of twenty edits that are made at once from one revision, just one is kept"
 test "a route is unusable if the tare is too heavy or the speed too high, and has no payload"
     with scenarios {
   with_server(() => {
-    trip = plan_trip([section("Plain"), section("Trestle", 5_000)])
+    trip = plan_trip([two_bands("Plain"), two_bands("Trestle", 5_000)])
     heavy = trip.ask(100)
     expect heavy.text_at("status") == "unusable" and heavy.text_at("weakest_section") == "Trestle"
     expect heavy.int_at("excess_kg") == 2_000 and not heavy.contains("payload_kg")
@@ -480,7 +470,7 @@ test "a route is unusable if the tare is too heavy or the speed too high, and ha
 test "a question needs a speed in range, a known route, and a wagon type of the team's own"
     with scenarios {
   with_server(() => {
-    trip = plan_trip([section("Plain")])
+    trip = plan_trip([two_bands("Plain")])
     expect trip.ask(0).status() == 400 and trip.ask(1_001).status() == 400
     expect Trip { ..trip, route: "nowhere" }.ask(100).status() == 404
     expect Trip { ..trip, planners: trip.owner }.ask(100).status() == 404
@@ -489,12 +479,12 @@ test "a question needs a speed in range, a known route, and a wagon type of the 
 
 test "an answer is reused until a section or the wagon type changes" with scenarios {
   with_server(() => {
-    trip = plan_trip([section("Plain"), section("Bridge")])
+    trip = plan_trip([two_bands("Plain"), two_bands("Bridge")])
     first = trip.ask(100)
     wait(48h)
     expect trip.ask(100).body == first.body
 
-    _ = trip.owner.set_limits(trip.route, revision: 1, section("Bridge", 18_000))
+    _ = trip.owner.set_limits(trip.route, revision: 1, two_bands("Bridge", 18_000))
     lowered = trip.ask(100)
     expect lowered.int_at("payload_kg") == 50_000 and lowered.text_at("weakest_section") == "Bridge"
     expect lowered.text_at("computed_at") != first.text_at("computed_at")
@@ -502,20 +492,25 @@ test "an answer is reused until a section or the wagon type changes" with scenar
     trip.set_tare(23_000)
     expect trip.ask(100).int_at("payload_kg") == 49_000
 
-    _ = trip.owner.replace_route(trip.route, revision: 2, [section("Tunnel", 16_000)])
+    _ = trip.owner.replace_route(trip.route, revision: 2, [two_bands("Tunnel", 16_000)])
     expect trip.ask(100).int_at("payload_kg") == 41_000
   })
 }
 
 test "an answer isn't reused for another route, or for another team" with scenarios {
   with_server(() => {
-    trip = plan_trip([section("Plain")])
+    trip = plan_trip([two_bands("Plain")])
     first = trip.ask(100)
     wait(1s)
-    branch = Trip { ..trip, route: trip.owner.add_route([section("Plain", 16_000)]) }
+    branch = Trip { ..trip, route: trip.owner.add_route([two_bands("Plain", 16_000)]) }
     expect branch.ask(100).int_at("payload_kg") == 42_000
 
-    theirs = Trip { ..trip, planners: trip.owner, wagon_type: trip.owner.add_wagon_type(hopper()) }
+    theirs = Trip {
+      ..trip,
+      planners: trip.owner,
+      wagon_type: trip.owner.add_wagon_type("Hopper", hopper),
+    }
+
     expect theirs.ask(100).text_at("computed_at") != first.text_at("computed_at")
   })
 }
@@ -523,7 +518,7 @@ test "an answer isn't reused for another route, or for another team" with scenar
 test "an answer isn't given again once its route, its wagon type or the planner has gone"
     with scenarios {
   with_server(() => {
-    trip = plan_trip([section("Plain")])
+    trip = plan_trip([two_bands("Plain")])
     (bo, seat) = trip.planners.add("bo", "member")
     expect bo.get(trip.path("payload", 100)).status() == 200
 
@@ -540,10 +535,10 @@ test "an answer isn't given again once its route, its wagon type or the planner 
 
 test "questions that race with a lower limit leave no old answer behind" with scenarios {
   with_server(() => {
-    trip = plan_trip([section("Bridge")])
+    trip = plan_trip([two_bands("Bridge")])
     payloads = simulate(only: [], () => tasks.map_index(3, i => {
       if i == 0 {
-        expect trip.owner.set_limits(trip.route, revision: 1, section("Bridge", 18_000)).status()
+        expect trip.owner.set_limits(trip.route, revision: 1, two_bands("Bridge", 18_000)).status()
           == 200
       }
 
@@ -558,10 +553,10 @@ test "questions that race with a lower limit leave no old answer behind" with sc
 test "when a section and a wagon type change at once, each editor's next answer has their edit"
     with scenarios {
   with_server(() => {
-    trip = plan_trip([section("Bridge")])
+    trip = plan_trip([two_bands("Bridge")])
     payloads = simulate(only: [], () => tasks.map_index(3, i => {
       if i == 0 {
-        expect trip.owner.set_limits(trip.route, revision: 1, section("Bridge", 18_000)).status()
+        expect trip.owner.set_limits(trip.route, revision: 1, two_bands("Bridge", 18_000)).status()
           == 200
       }
 
@@ -578,10 +573,10 @@ test "when a section and a wagon type change at once, each editor's next answer 
 
 test "whatever fails, a lower limit that was acknowledged is obeyed" with scenarios {
   with_server(() => {
-    trip = plan_trip([section("Bridge")])
+    trip = plan_trip([two_bands("Bridge")])
     expect trip.ask(100).int_at("payload_kg") == 58_000
     reply =
-      simulate(() => trip.owner.set_limits(trip.route, revision: 1, section("Bridge", 18_000)))
+      simulate(() => trip.owner.set_limits(trip.route, revision: 1, two_bands("Bridge", 18_000)))
 
     // Even if the change was cut off, the answer is from the limits that the route now shows.
     shown = trip.owner.manager.get("/routes/{trip.route}").int_at("sections.0.bands.0.max_axle_kg")
@@ -592,7 +587,7 @@ test "whatever fails, a lower limit that was acknowledged is obeyed" with scenar
 
 test "a planner downloads a route's limits as CSV" with scenarios {
   with_server(() => {
-    trip = plan_trip([section("Plain"), section("Bridge", 18_000)])
+    trip = plan_trip([two_bands("Plain"), two_bands("Bridge", 18_000)])
     sheet = trip.planners.manager.get(trip.path("limits.csv", 80))
     expect sheet.header("content-type") == "text/csv; charset=utf-8"
     expect sheet.body.lines()[2]
@@ -602,11 +597,11 @@ test "a planner downloads a route's limits as CSV" with scenarios {
 
 fn plan_quarry_trip() -> Trip {
   trip = plan_trip([
-    valley.section("Spur", 8_000, [(22_500, 60), (20_000, 100)]),
-    valley.section("Viaduct", 6_400, [(22_500, 100)]),
+    section("Spur", 8_000, [(22_500, 60), (20_000, 100)]),
+    section("Viaduct", 6_400, [(22_500, 100)]),
   ])
 
-  Trip { ..trip, wagon_type: trip.planners.add_wagon_type(hopper(21_700, "Tipper")) }
+  Trip { ..trip, wagon_type: trip.planners.add_wagon_type("Tipper", boxcar) }
 }
 
 fn Trip.step_path(self, step_kg: Int, speed: Int = 100) -> Text {
@@ -684,9 +679,7 @@ test "a stepped payload follows changes to the route and the wagon type" with sc
     trip = plan_quarry_trip()
     trip.expect_stepped(1_000, 58_000)
 
-    _ = trip.owner.set_limits(trip.route, revision: 1, valley.section("Spur", 8_000, [
-      (19_000, 100),
-    ]))
+    _ = trip.owner.set_limits(trip.route, revision: 1, section("Spur", 8_000, [(19_000, 100)]))
     lowered = trip.ask_in_steps(1_000)
     expect lowered.int_at("payload_kg") == 54_300 and lowered.int_at("route_revision") == 2
     trip.expect_stepped(1_000, 54_000)
@@ -756,7 +749,7 @@ fn plan_branch_trip() -> Trip {
     owner: team,
     planners: team,
     route: team.add_route([one_band("Spur", 20_000)]),
-    wagon_type: team.add_wagon_type(hopper(21_700, "Boxcar")),
+    wagon_type: team.add_wagon_type("Boxcar", boxcar),
   }
 }
 
@@ -775,8 +768,14 @@ test "a rename of a wagon type can't undo a tare that its sender hasn't seen" wi
   })
 }
 
-fn Trip.replace_wagon(self, by: TestClient, revision: Int, body: Str) -> scenarios.Reply {
-  by.put(@wagon_path(), from_revision(revision, body))
+fn Trip.replace_wagon(
+  self,
+  by: TestClient,
+  revision: Int,
+  name: Str,
+  wagon: Wagon,
+) -> scenarios.Reply {
+  by.put(@wagon_path(), wagon_body(name, wagon, revision))
 }
 
 test "replacing a wagon type needs its current revision, and outsiders are refused first"
@@ -787,30 +786,31 @@ test "replacing a wagon type needs its current revision, and outsiders are refus
     (ola, mia) = (team.manager, team.add("mia", "member").0)
     expect ola.get(trip.wagon_path()).int_at("revision") == 1
     expect ola.get("{team.path}/wagon-types").int_at("items.0.revision") == 1
-    expect ola.post("{team.path}/wagon-types", hopper()).int_at("revision") == 1
+    expect ola.post("{team.path}/wagon-types", wagon_body("Hopper", hopper)).int_at("revision") == 1
     expect trip.ask(100).int_at("payload_kg") == 58_300
 
-    corrected = trip.replace_wagon(ola, revision: 1, hopper(23_000, "Boxcar"))
+    corrected = trip.replace_wagon(ola, revision: 1, "Boxcar", four_axle_wagon(23_000))
     expect corrected.status() == 200 and corrected.int_at("revision") == 2
 
-    renamed = hopper(21_700, "Boxcar B")
     for stale in [1, 3, 0, -1, Int.max_value()] {
-      expect is_refusal(trip.replace_wagon(mia, stale, renamed), 409, "stale_revision")
+      expect is_refusal(trip.replace_wagon(mia, stale, "Boxcar B", boxcar), 409, "stale_revision")
     }
 
+    renamed = wagon_fields("Boxcar B", boxcar)
     for (field, body) in [
-      ("revision", renamed),
-      ("revision", from_revision(2, renamed).replace(":2}", ":null}")),
-      ("revision", from_revision(2, renamed).replace(":2}", ":1.5}")),
-      ("tare_kg", from_revision(2, hopper(0))),
-      ("colour", from_revision(2, renamed).replace("}", `,"colour":"red"}`)),
+      ("revision", renamed.finish()),
+      ("revision", renamed.raw("revision", "null").finish()),
+      ("revision", renamed.raw("revision", "1.5").finish()),
+      ("tare_kg", renamed.put("revision", 2).finish().replace(":21700", ":0")),
+      ("colour", renamed.put("revision", 2).put("colour", "red").finish()),
     ] {
       reply = mia.put(trip.wagon_path(), body)
       expect reply.status() == 400 and reply.text_at("field") == field
     }
 
-    for body in [from_revision(1, renamed), from_revision(2, renamed), renamed] {
-      expect outsider.put(trip.wagon_path(), body).status() == 404
+    for revision in [some(1), some(2), none] {
+      expect outsider.put(trip.wagon_path(), wagon_body("Boxcar B", boxcar, revision)).status()
+        == 404
     }
 
     expect mia.get(trip.wagon_path()).body == corrected.body
@@ -827,11 +827,11 @@ test "a rename adds one revision, however often it's repeated, and keeps the ans
     before = trip.ask(100)
     wait(1s)
 
-    renamed = trip.replace_wagon(mia, revision: 2, hopper(23_000, "Boxcar B"))
+    renamed = trip.replace_wagon(mia, revision: 2, "Boxcar B", four_axle_wagon(23_000))
     expect renamed.status() == 200 and renamed.int_at("revision") == 3
     expect before.int_at("payload_kg") == 57_000 and trip.ask(100).body == before.body
 
-    repeat = trip.replace_wagon(mia, revision: 2, hopper(23_000, "Boxcar B"))
+    repeat = trip.replace_wagon(mia, revision: 2, "Boxcar B", four_axle_wagon(23_000))
     expect repeat.status() == 200 and repeat.body == renamed.body
     expect mia.get(trip.wagon_path()).body == renamed.body
   })
@@ -846,7 +846,10 @@ test "of sixteen replacements of a wagon type that are sent at once, just one is
     for _ in 1..3 { trip.set_tare(23_000) }
 
     replies = simulate(only: [], () => {
-      tasks.map_index(16, i => trip.replace_wagon(ola, revision: 3, hopper(24_000 + i)))
+      tasks.map_index(
+        16,
+        i => trip.replace_wagon(ola, revision: 3, "Hopper", four_axle_wagon(24_000 + i)),
+      )
     })
 
     expect replies.count(reply => is_refusal(reply, 409, "stale_revision")) == 15
@@ -856,7 +859,7 @@ test "of sixteen replacements of a wagon type that are sent at once, just one is
 
     shown = ola.get(trip.wagon_path())
     expect shown.int_at("revision") == 4 and shown.int_at("tare_kg") == 24_000 + kept
-    expect trip.replace_wagon(ola, revision: 4, hopper(21_700, "Boxcar")).int_at("revision") == 5
+    expect trip.replace_wagon(ola, revision: 4, "Boxcar", boxcar).int_at("revision") == 5
     expect trip.ask(100).int_at("payload_kg") == 58_300
   })
 }
@@ -877,9 +880,10 @@ fn Trip.plan(self, load_kg: Int, speed: Int = 100) -> PlainPlan {
   @ask_plan(load_kg, speed).plan.value
 }
 
-fn Trip.set_tare(self, tare_kg: Int) {
+fn Trip.set_tare(self, tare_kg: TareKg) {
   revision = @planners.manager.get(@wagon_path()).int_at("revision")
-  expect @replace_wagon(@planners.manager, revision, hopper(tare_kg)).status() == 200
+  expect @replace_wagon(@planners.manager, revision, "Hopper", four_axle_wagon(tare_kg)).status()
+    == 200
 }
 
 fn for_speed(section: Str, speed_kmh: Int) -> PlainSlowing {
@@ -914,7 +918,7 @@ fn unusable_at_bridge(limited_by: Text, excess_kg: Int, max: Int?, free: Int?) -
 test "a plan slows for the track and for the load, where the payload answer is unusable"
     with scenarios {
   with_server(() => {
-    trip = plan_trip(valley.sections)
+    trip = plan_trip(valley)
     (yard, bank) = (for_speed("Yard", 40), for_speed("Bank", 90))
     expect trip.plan(50_000) == usable(steady: 40, [yard, bank], max: 67_856, free: 50_000)
     expect trip.ask_plan(50_000).route_revision == 1
@@ -930,7 +934,7 @@ test "a plan slows for the track and for the load, where the payload answer is u
 
 test "a slower train has fewer slowings, and a greater free payload" with scenarios {
   with_server(() => {
-    trip = plan_trip(valley.sections)
+    trip = plan_trip(valley)
     slowings = [for_speed("Yard", 40), for_axles("Bank", 60, 2_000)]
     expect trip.plan(60_000, speed: 70)
       == usable(steady: 40, copy slowings[..], max: 67_856, free: 58_000)
@@ -940,7 +944,7 @@ test "a slower train has fewer slowings, and a greater free payload" with scenar
 
 test "a load above the greatest is unusable at the section that it exceeds most" with scenarios {
   with_server(() => {
-    trip = plan_trip(valley.sections)
+    trip = plan_trip(valley)
     expect trip.plan(67_856).status == "usable"
     for (load_kg, excess_kg) in [(67_857, 1), (70_000, 2_144), (1_000_000_000, 999_932_144)] {
       expect trip.plan(load_kg)
@@ -951,8 +955,12 @@ test "a load above the greatest is unusable at the section that it exceeds most"
 
 test "a plan leaves out the figures that not even the empty wagon has" with scenarios {
   with_server(() => {
-    hoppers = plan_trip(valley.sections)
-    trip = Trip { ..hoppers, wagon_type: hoppers.planners.add_wagon_type(hopper(76_000, "Crane")) }
+    hoppers = plan_trip(valley)
+    trip = Trip {
+      ..hoppers,
+      wagon_type: hoppers.planners.add_wagon_type("Crane", four_axle_wagon(76_000)),
+    }
+
     expect trip.plan(0) == usable(
       steady: 40,
       [for_speed("Yard", 40), for_axles("Bridge", 80, none), for_speed("Bank", 90)],
@@ -967,12 +975,17 @@ test "a plan leaves out the figures that not even the empty wagon has" with scen
 
 test "a plan is reused until the route or the wagon type changes" with scenarios {
   with_server(() => {
-    trip = plan_trip(valley.sections)
+    trip = plan_trip(valley)
     first = trip.ask_plan(66_000)
     wait(48h)
     expect trip.ask_plan(66_000) == first
 
-    theirs = Trip { ..trip, planners: trip.owner, wagon_type: trip.owner.add_wagon_type(hopper()) }
+    theirs = Trip {
+      ..trip,
+      planners: trip.owner,
+      wagon_type: trip.owner.add_wagon_type("Hopper", hopper),
+    }
+
     expect theirs.ask_plan(66_000).computed_at != first.computed_at
 
     _ = trip.owner.set_limits(trip.route, revision: 1, one_band("Bridge", 20_000))
@@ -991,10 +1004,10 @@ test "a plan is reused until the route or the wagon type changes" with scenarios
 
 test "plans that race with a lower limit leave no old plan behind" with scenarios {
   with_server(() => {
-    trip = plan_trip([section("Bridge")])
+    trip = plan_trip([two_bands("Bridge")])
     speeds = simulate(only: [], () => tasks.map_index(3, i => {
       if i == 0 {
-        expect trip.owner.set_limits(trip.route, revision: 1, section("Bridge", 18_000)).status()
+        expect trip.owner.set_limits(trip.route, revision: 1, two_bands("Bridge", 18_000)).status()
           == 200
       }
 
@@ -1009,7 +1022,7 @@ test "plans that race with a lower limit leave no old plan behind" with scenario
 
 test "a plan's sheet has a row for every section, even if the plan is unusable" with scenarios {
   with_server(() => {
-    trip = plan_trip(valley.sections)
+    trip = plan_trip(valley)
     sheet = trip.planners.manager.get(trip.run_path("run-plan.csv", 67_900))
     expect sheet.header("content-type") == "text/csv; charset=utf-8"
     expect sheet.header("content-disposition").starts_with(`attachment; filename="run-plan.csv"`)
@@ -1026,7 +1039,7 @@ test "a plan's sheet has a row for every section, even if the plan is unusable" 
 
 test "only a team's people and keys get its plans, and only over a published route" with scenarios {
   with_server(() => {
-    trip = plan_trip(valley.sections)
+    trip = plan_trip(valley)
     (team, other) = (trip.planners, trip.owner)
     path = trip.run_path(each("run-plan", "run-plan.csv"), 66_000)
     expect team.add_key(team.manager).0.get(path).status() == 200
@@ -1041,7 +1054,7 @@ test "only a team's people and keys get its plans, and only over a published rou
 
 test "a plan's question is refused with the name of a missing or bad field" with scenarios {
   with_server(() => {
-    trip = plan_trip(valley.sections)
+    trip = plan_trip(valley)
     path = trip.run_path(each("run-plan", "run-plan.csv"), 66_000)
     for (field, good, bad_values) in [
       ("load_kg", "66000", ["", "-1", "1.5", "1000000001"]),
@@ -1062,12 +1075,8 @@ test "a plan's question is refused with the name of a missing or bad field" with
 
 test "a plan over the longest route has a slowing for each section" with scenarios {
   with_server(() => {
-    bands = List.filled_by(20, i => Band { up_to_kmh: 10 + 10 * i, max_axle_kg: 30_000 - 500 * i })
-    trip = plan_trip(List.filled_by(1_000, i => Section {
-      name: "S{i}",
-      bands,
-      max_kg_per_metre: 8_000,
-    }))
+    bands = List<(LimitKg, SpeedKmh)>.filled_by(20, i => (30_000 - 500 * i, 10 + 10 * i))
+    trip = plan_trip(List.filled_by(1_000, i => section("S{i}", 8_000, bands)))
 
     slowings = List.filled_by(1_000, i => for_axles("S{i}", 110, 2_000))
     for speed in [200, 1_000] {
@@ -1092,12 +1101,8 @@ data Track {
 }
 
 fn Track.named(self, name: Str) -> Section {
-  bands: List<Band> = [
-    Band { up_to_kmh: @top.kmh, max_axle_kg: @axle.axle_kg },
-    Band { up_to_kmh: 60, max_axle_kg: @axle.axle_kg + Int(@slow_gain) },
-  ]
-
-  Section { name, bands, max_kg_per_metre: @metre.metre_kg }
+  slow_kg = @axle.axle_kg + Int(@slow_gain)
+  section(name, @metre.metre_kg, [(@axle.axle_kg, @top.kmh), (slow_kg, 60)])
 }
 
 type Tracks = List<Track> where 1 <= it.size <= 3
@@ -1134,10 +1139,6 @@ fn Track.edited(self, change: TrackEdit) -> Track {
   }
 }
 
-data NamedWagon is Json { name: Text = "Flat", wagon: format.Flat<Wagon> }
-
-fn wagon_body(wagon: Wagon) -> Text { json.encode(NamedWagon { wagon: format.Flat(wagon) }) }
-
 fn sections_of(tracks: Tracks) -> List<Section> {
   List.filled_by(tracks.size, i => tracks[i].named("S{i}"))
 }
@@ -1161,7 +1162,7 @@ fn Crew.add_model_route(self, tracks: Tracks) -> ModelRoute {
 }
 
 fn Crew.add_model_wagon(self, wagon: Wagon) -> ModelWagon {
-  ModelWagon { id: @add_wagon_type(wagon_body(wagon)), wagon }
+  ModelWagon { id: @add_wagon_type("Flat", wagon), wagon }
 }
 
 // The routes start out alike, and so do the wagon types, so only their ids tell them apart.
@@ -1222,15 +1223,16 @@ fn Model.apply(edit self, step: Step) {
       edit row = @wagons[slot]
       row.wagon = row.wagon.edited(change)
       path = "{@planners.path}/wagon-types/{row.id}"
-      reply = @planners.manager.put(path, from_revision(row.revision, wagon_body(row.wagon)))
+      reply = @planners.manager.put(path, wagon_body("Flat", row.wagon, row.revision))
       row.revision += 1
       expect reply.status() == 200 and reply.int_at("revision") == row.revision
     }
     :send_stale_wagon(slot, change) => {
       ModelWagon { revision, wagon, .. } = @wagons[slot]
-      body = wagon_body(wagon.edited(change))
+      edited = wagon.edited(change)
       for stale in [revision - 1, revision + 1] {
-        expect @trip(0, slot).replace_wagon(@planners.manager, stale, body).status() == 409
+        expect @trip(0, slot).replace_wagon(@planners.manager, stale, "Flat", edited).status()
+          == 409
       }
     }
     :swap_wagon_for_new(slot, change) => {
@@ -1369,7 +1371,7 @@ fn Trip.correct(self, by: TestClient, revision: Int, correction: Correction) -> 
   match correction {
     :section_limit(kg) => team.set_limits(@route, revision, one_band("Spur", kg))
     :route_limit(kg) => team.replace_route(@route, revision, [one_band("Spur", kg)])
-    :tare(kg) => @replace_wagon(by, revision, hopper(kg, "Boxcar"))
+    :tare(kg) => @replace_wagon(by, revision, "Boxcar", four_axle_wagon(kg))
   }
 }
 
@@ -1417,7 +1419,7 @@ test "a full server stores nothing new, but takes another band, a repeat and a r
     (team, ola) = (trip.owner, trip.owner.manager)
     ((_, seat), outsider) = (team.add("mia", "manager"), sign_up("cy"))
     repeater = ola.with_header("idempotency-key", "k")
-    added = repeater.post("{team.path}/wagon-types", hopper())
+    added = repeater.post("{team.path}/wagon-types", wagon_body("Hopper", hopper))
     runtime.simulate_memory_shortage(true)
 
     demotion = `{"name":"mia","role":"member"}`
@@ -1426,17 +1428,17 @@ test "a full server stores nothing new, but takes another band, a repeat and a r
       ola.post("{team.path}/members", `{"name":"cy","role":"member"}`),
       ola.with_header("idempotency-key", "new").post("{team.path}/members", demotion),
       ask_for_key(ola, team),
-      ola.post("{team.path}/routes", coast([section("Plain")])),
-      ola.post("{team.path}/wagon-types", hopper()),
-      team.replace_route(trip.route, revision: 1, [section("Spur"), section("Plain")]),
-      trip.replace_wagon(ola, revision: 1, hopper(21_700, "Boxcar B")),
+      ola.post("{team.path}/routes", coast([two_bands("Plain")])),
+      ola.post("{team.path}/wagon-types", wagon_body("Hopper", hopper)),
+      team.replace_route(trip.route, revision: 1, [two_bands("Spur"), two_bands("Plain")]),
+      trip.replace_wagon(ola, revision: 1, "Boxcar B", boxcar),
     ] {
       expect is_refusal(reply, 507, "memory")
     }
 
-    expect outsider.post("{team.path}/wagon-types", hopper()).status() == 404
-    expect team.set_limits(trip.route, revision: 1, section("Spur", 15_000)).status() == 200
-    expect repeater.post("{team.path}/wagon-types", hopper()).body == added.body
+    expect outsider.post("{team.path}/wagon-types", wagon_body("Hopper", hopper)).status() == 404
+    expect team.set_limits(trip.route, revision: 1, two_bands("Spur", 15_000)).status() == 200
+    expect repeater.post("{team.path}/wagon-types", wagon_body("Hopper", hopper)).body == added.body
     expect ola.post("{team.path}/members", demotion).status() == 200
     expect ola.delete(seat).status() == 204
   })
@@ -1464,7 +1466,7 @@ fn Crew.add_key(self, manager: TestClient) -> (TestClient, Text) {
 
 test "a key plans for its own team and changes nothing, until it's revoked" with scenarios {
   with_server(() => {
-    trip = plan_trip([section("Plain")])
+    trip = plan_trip([two_bands("Plain")])
     team = trip.planners
     (tool, key_path) = team.add_key(team.manager)
     expect tool.get("/routes").text_at("items.0.id") == trip.route
@@ -1472,7 +1474,7 @@ test "a key plans for its own team and changes nothing, until it's revoked" with
     expect tool.get(trip.path("payload", 100)).body == trip.ask(100).body
     expect tool.get(trip.path("limits.csv", 100)).status() == 200
 
-    expect tool.post("{team.path}/wagon-types", hopper()).status() == 401
+    expect tool.post("{team.path}/wagon-types", wagon_body("Hopper", hopper)).status() == 401
     expect trip.owner.add_key(trip.owner.manager).0.get(trip.path("payload", 100)).status() == 404
 
     expect team.manager.delete(key_path).status() == 204
@@ -1527,12 +1529,14 @@ test "another team and its key can't tell that a wagon type was added or changed
     rival = found_team("cy", invite_unlogged())
     team = found_team("ann", invite_unlogged())  // Its rows sort last.
     (ann, path) = (team.manager, "{team.path}/wagon-types")
-    _ = rival.add_wagon_type(hopper())
-    id = team.add_wagon_type(hopper())
+    _ = rival.add_wagon_type("Hopper", hopper)
+    id = team.add_wagon_type("Hopper", hopper)
     outsiders = [rival.manager, rival.add_key(rival.manager).0]
     _ = worlds.secretly(owner: ann, outsiders, () => {
-      expect ann.put("{path}/{id}", from_revision(1, hopper(23_000))).status() == 200
-      ann.post(path, hopper(23_000))
+      expect ann.put("{path}/{id}", wagon_body("Hopper", four_axle_wagon(23_000), revision: 1))
+          .status()
+        == 200
+      ann.post(path, wagon_body("Hopper", four_axle_wagon(23_000)))
     })
 
     // A page's `next` mustn't show that another team's rows come after it.
@@ -1550,10 +1554,10 @@ test "someone who has left a team can't see a wagon type again by repeating a wr
     team = found_team("ann")
     (bo, seat) = team.add("bo", "member")
     repeater = bo.with_header("idempotency-key", "k")
-    expect repeater.post("{team.path}/wagon-types", hopper()).status() == 201
+    expect repeater.post("{team.path}/wagon-types", wagon_body("Hopper", hopper)).status() == 201
     expect team.manager.delete(seat).status() == 204
 
-    repeat = repeater.post("{team.path}/wagon-types", hopper())
+    repeat = repeater.post("{team.path}/wagon-types", wagon_body("Hopper", hopper))
     expect repeat.status() == 409 and not repeat.contains("Hopper")
   })
 }
@@ -1809,11 +1813,11 @@ fn set_up_customer(name: Str) -> Customer {
   (spare, spare_seat) = team.add("{name}-spare", "manager")
   (tool, _) = team.add_key(team.manager)
   (old_tool, old_key) = team.add_key(team.manager)
-  wagon_type = team.add_wagon_type(hopper(name: "{name} hopper"))
-  route = team.add_route([section("Plain"), section("Bridge")])
-  _ = team.set_limits(route, revision: 1, section("Bridge", 18_000))
+  wagon_type = team.add_wagon_type("{name} hopper", hopper)
+  route = team.add_route([two_bands("Plain"), two_bands("Bridge")])
+  _ = team.set_limits(route, revision: 1, two_bands("Bridge", 18_000))
   trip = Trip { owner: team, planners: team, route, wagon_type }
-  _ = trip.replace_wagon(team.manager, revision: 1, hopper(23_000, "{name} hopper"))
+  _ = trip.replace_wagon(team.manager, revision: 1, "{name} hopper", four_axle_wagon(23_000))
   for page in ["payload", "limits.csv"] { _ = member.get(trip.path(page, 100)) }
   for page in ["run-plan", "run-plan.csv"] { _ = member.get(trip.run_path(page, 55_000)) }
   Customer {

@@ -1,5 +1,5 @@
 import ./figures { LoadKg, TareKg, Wagon }
-import ./valley { bank, bridge, hopper, plain, yard }
+import ./fixtures { one_band, bank, bridge, hopper, plain, yard }
 
 fn train(load_kg: LoadKg, top_kmh: SpeedKmh = 100, tare_kg: TareKg = 22_000) -> Train {
   Train { wagon: Wagon { ..hopper, tare_kg }, load_kg, top_kmh }
@@ -28,7 +28,7 @@ test "a heavier load slows to the fastest band that takes it, whatever order the
 }
 
 test "level bands and repeated ones count as one" {
-  section = valley.section("Bank", 8_000, [
+  section = fixtures.section("Bank", 8_000, [
     (22_500, 40),
     (22_500, 60),
     (22_500, 60),
@@ -53,6 +53,6 @@ test "an overload is measured at the slowest band, against the limit that's exce
 
 test "if both limits are exceeded by as much, the axle limit is named" {
   ten_metres = Train { ..train(60_000), wagon: Wagon { ..hopper, length_mm: 10_000 } }
-  section = valley.section("Span", 8_000, [(20_000, 120)])
+  section = one_band("Span", 20_000)
   expect over(section, ten_metres) == overloaded("Span", :axle_load, 2_000)
 }

@@ -1,5 +1,5 @@
 import ./figures { Sections }
-import ./valley { hopper, plain }
+import ./fixtures { hopper, plain }
 
 fn text_of(sections: [Section], train: Train) -> Text {
   var sheet = write(sections, train)

@@ -1,13 +1,13 @@
 import ./figures { Band, Wagon }
+import ./fixtures { hopper, section }
 import ./plain_plan { PlainPlan }
-import ./valley { hopper }
 
 test "of sections that are exceeded by as much, the first is named, with its own limit" {
   train = Train { wagon: Wagon { ..hopper, length_mm: 10_000 }, load_kg: 59_000, top_kmh: 100 }
   sections = [
-    valley.section("Less", 9_000, [(20_100, 120)]),
-    valley.section("First", 8_000, [(22_500, 120)]),
-    valley.section("Second", 9_000, [(20_000, 40), (10_000, 120)]),
+    section("Less", 9_000, [(20_100, 120)]),
+    section("First", 8_000, [(22_500, 120)]),
+    section("Second", 9_000, [(20_000, 40), (10_000, 120)]),
   ]
 
   expect over(sections, train).outcome.value
@@ -16,7 +16,7 @@ test "of sections that are exceeded by as much, the first is named, with its own
 
 test "a payload of 0 is given, and not left out" {
   train = Train { wagon: hopper, load_kg: 0, top_kmh: 1 }
-  expect json.encode(over([valley.section("Trestle", 8_000, [(5_500, 1)])], train))
+  expect json.encode(over([section("Trestle", 8_000, [(5_500, 1)])], train))
     == `{"status":"usable","max_payload_kg":0,"free_payload_kg":0,"steady_speed_kmh":1,"slowings":[]}`
 }
 

@@ -1,5 +1,5 @@
 // These tests break each rule in `State.rules` on purpose, since the routes never do.
-import ./figures { Band, Section }
+import ./fixtures { hopper, one_band }
 
 // Returns whether the rules let `user_id` make this edit to `before`.
 fn is_allowed(before: State, user_id: Str, make_edit: fn(edit State), role: Int = 0) -> Bool {
@@ -61,8 +61,7 @@ test "a team has at most 1,000 people" {
 }
 
 fn add_wagon_type(edit state: State, team: Str, id: Str, owner: Str) {
-  wagon = Wagon { tare_kg: 22_000, axles: 4, length_mm: 14_040 }
-  state.wagon_types.insert((team, id), Private(owner, WagonType("Hopper", wagon)))
+  state.wagon_types.insert((team, id), Private(owner, WagonType("Hopper", hopper)))
 }
 
 test "only a team's people change its wagon types" {
@@ -79,17 +78,16 @@ test "only a team's people change its wagon types" {
 }
 
 test "a wagon type is only replaced from its current revision" {
-  wagon = Wagon { tare_kg: 22_000, axles: 4, length_mm: 14_040 }
   var before = two_teams()
   before.wagon_types.put(("red", "1"), Private("red", WagonType {
     name: "Hopper",
-    wagon,
+    wagon: hopper,
     revision: 3,
   }))
 
   seen = SeenRevision { number: each(0..=5) }
   expect (seen.number == 3) == is_allowed(before, "bo", state => {
-    state.wagon_types.put(("red", "1"), Private("red", WagonType.revised(seen, "Tipper", wagon)))
+    state.wagon_types.put(("red", "1"), Private("red", WagonType.revised(seen, "Tipper", hopper)))
   })
 }
 
@@ -116,12 +114,7 @@ test "only the admin says who is a track owner" {
 }
 
 fn put_route(edit state: State, id: Str, owner: Str, revision: Int = 1) {
-  section = Section {
-    name: "Bridge",
-    bands: [Band { up_to_kmh: 100, max_axle_kg: 20_000 }],
-    max_kg_per_metre: 8_000,
-  }
-
+  section = one_band("Bridge", 20_000)
   state.routes.put(id, Route { owner, name: "Coast", revision, sections: Frozen.of([section]) })
 }
 
