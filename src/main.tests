@@ -18,32 +18,44 @@ fn with_server(scenario: fn()) {
   scenarios.run(main, settings: ["ADMIN_NAME=admin", "ADMIN_PASSWORD=admin password"], scenario)
 }
 
-fn log_in(name: Str) -> TestClient {
-  as_user(name)
-    .with_login(anonymous().post("/login", "name={name}&password={name}+password", :form))
+// Everyone's password is their name, and then "password".
+fn password_of(name: Str) -> Text { "{name} password" }
+
+fn try_log_in(name: Str) -> scenarios.Reply {
+  anonymous().post("/login", "name={name}&password={password_of(name).percent_encode()}", :form)
 }
+
+fn can_log_in(name: Str) -> Bool { try_log_in(name).status() == 200 }
+
+fn log_in(name: Str) -> TestClient { as_user(name).with_login(try_log_in(name)) }
 
 fn admin() -> TestClient { log_in("admin") }
 
 fn invite() -> Text { admin().post("/invitations", "").text_at("code") }
 
-fn sign_up(name: Str, code: Text? = none) -> TestClient {
-  form = "name={name}&password={name}+password&code={code else invite()}"
-  as_user(name).with_login(anonymous().post("/join", form, :form))
+fn try_join(name: Str, code: Str?, password: Text? = none) -> scenarios.Reply {
+  var body = json.object().put("name", name).put("password", password else password_of(name))
+  if code is some(sent) { body = body.put("code", sent) }
+  anonymous().post("/join", body.finish())
+}
+
+// Unless they're given a code, they're invited first.
+fn join(name: Str, code: Text? = none) -> TestClient {
+  as_user(name).with_login(try_join(name, code else invite()))
 }
 
 // A team, and its founder.
 data Crew { manager: TestClient, id: Text, path: Text }
 
 fn found_team(name: Str, code: Text? = none) -> Crew {
-  manager = sign_up(name, code)
+  manager = join(name, code)
   id = manager.post("/teams", json.object().put("name", "{name} rail").finish()).text_at("id")
   Crew { manager, id, path: "/teams/{id}" }
 }
 
 // Signs someone up and adds them to the team. Returns them, and the path of their membership.
 fn Crew.add(self, name: Str, role: Str) -> (TestClient, Text) {
-  client = sign_up(name)
+  client = join(name)
   body = json.object().put("name", name).put("role", role).finish()
   (client, "{@path}/members/{@manager.post("{@path}/members", body).text_at("id")}")
 }
@@ -74,7 +86,7 @@ fn Crew.add_wagon_type(self, name: Str, wagon: Wagon) -> Text {
 
 test "a team is founded once for each idempotency key, even across a crash" with scenarios {
   with_server(() => {
-    ann = sign_up("ann").with_header("idempotency-key", "k")
+    ann = join("ann").with_header("idempotency-key", "k")
     id = ann.post("/teams", `{"name":"Freight"}`).text_at("id")
     kill()
     start([])
@@ -144,7 +156,7 @@ test "a wagon type's figures have to be whole, positive and in range" with scena
           "{team.path}/wagon-types",
           wagon_body("Hopper", hopper).replace(":{good}", ":{bad}"),
         )
-        expect reply.status() == 400 and reply.text_at("field") == field
+        expect is_bad_field(reply, field)
       }
     }
   })
@@ -336,7 +348,7 @@ test "a track owner's routes are hidden while its approval is withdrawn" with sc
 // A track owner's route, and another team's hopper.
 data Trip { owner: Crew, planners: Crew, route: Text, wagon_type: Text }
 
-fn plan_trip(sections: List<Section>) -> Trip {
+fn set_up_trip(sections: List<Section>) -> Trip {
   (owner, planners) = (found_track_owner("ola"), found_team("ann"))
   Trip {
     owner,
@@ -355,22 +367,20 @@ fn Trip.ask(self, speed: Int) -> scenarios.Reply { @planners.manager.get(@path("
 test "a planner is told the payload and the weakest section, which can change with the speed"
     with scenarios {
   with_server(() => {
-    trip = plan_trip([two_bands("Plain"), two_bands("Bridge", 25_000, metre_kg: 6_000)])
+    trip = set_up_trip([two_bands("Plain"), two_bands("Bridge", 25_000, metre_kg: 6_000)])
     for (speed, kg, weakest, limit) in [
       (120, 58_000, "Plain", "axle_load"),
       (81, 58_000, "Plain", "axle_load"),
       (80, 62_240, "Bridge", "metre_load"),
     ] {
-      reply = trip.ask(speed)
-      expect reply.text_at("status") == "usable" and reply.int_at("payload_kg") == kg
-      expect reply.text_at("weakest_section") == weakest and reply.text_at("limited_by") == limit
+      expect is_usable(trip.ask(speed), kg, limit, weakest)
     }
   })
 }
 
 test "an edit of a section can't undo a lower limit that its sender hasn't seen" with scenarios {
   with_server(() => {
-    trip = plan_trip([two_bands("Bridge")])
+    trip = set_up_trip([two_bands("Bridge")])
     owner = trip.owner
     expect owner.replace_route(trip.route, revision: 1, [two_bands("Bridge", 16_000)]).status()
       == 200
@@ -384,30 +394,28 @@ test "an edit of a section can't undo a lower limit that its sender hasn't seen"
   })
 }
 
-fn is_refusal(reply: scenarios.Reply, status: Int, code: Str) -> Bool {
-  reply.status() == status and reply.text_at("error") == code
+fn is_bad_field(reply: scenarios.Reply, field: Str) -> Bool {
+  reply.status() == 400 and reply.text_at("field") == field
 }
 
-fn Trip.expect_bridge_allows(self, payload_kg: Int, limited_by: Str, revision: Int) {
-  reply = @ask(100)
-  expect reply.int_at("payload_kg") == payload_kg and reply.int_at("route_revision") == revision
-  expect reply.text_at("weakest_section") == "Bridge" and reply.text_at("limited_by") == limited_by
+fn is_refusal(reply: scenarios.Reply, status: Int, code: Str) -> Bool {
+  reply.status() == status and reply.text_at("error") == code
 }
 
 test "an edit of a section needs the route's current revision, unless it's a repeat"
     with scenarios {
   with_server(() => {
-    trip = plan_trip([one_band("Plain", 22_500), one_band("Bridge", 20_000)])
+    trip = set_up_trip([one_band("Plain", 22_500), one_band("Bridge", 20_000)])
     (owner, id) = (trip.owner, trip.route)
     expect owner.set_limits(id, revision: 1, one_band("Bridge", 16_000)).int_at("revision") == 2
     undo = owner.set_limits(id, revision: 1, one_band("Bridge", 20_000, 7_200))
     expect is_refusal(undo, 409, "stale_revision")
-    trip.expect_bridge_allows(42_000, "axle_load", revision: 2)
+    expect is_usable(trip.ask(100), 42_000, "axle_load", "Bridge", revision: 2)
 
     lowered = one_band("Bridge", 16_000, 4_000)
     body = json.object().put("bands", lowered.bands).put("max_kg_per_metre", 4_000).finish()
     without_revision = owner.manager.put("{owner.path}/routes/{id}/sections/Bridge", body)
-    expect without_revision.status() == 400 and without_revision.text_at("field") == "revision"
+    expect is_bad_field(without_revision, "revision")
     expect is_refusal(owner.set_limits(id, revision: 3, lowered), 409, "stale_revision")
 
     repeater = Crew { ..owner, manager: owner.manager.with_header("idempotency-key", "k") }
@@ -415,7 +423,7 @@ test "an edit of a section needs the route's current revision, unless it's a rep
     expect first.status() == 200 and first.int_at("revision") == 3
     repeat = repeater.set_limits(id, revision: 2, lowered)
     expect repeat.status() == 200 and repeat.body == first.body
-    trip.expect_bridge_allows(34_160, "metre_load", revision: 3)
+    expect is_usable(trip.ask(100), 34_160, "metre_load", "Bridge", revision: 3)
 
     expect owner.set_limits(id, revision: 2, one_band("Plain", 16_000)).status() == 409
     expect owner.set_limits(id, revision: 2, one_band("Tunnel", 16_000)).status() == 409
@@ -427,7 +435,7 @@ test "an edit of a section needs the route's current revision, unless it's a rep
       expect is_refusal(trip.planners.set_limits(id, revision, lowered), 403, "not_a_track_owner")
     }
 
-    trip.expect_bridge_allows(34_160, "metre_load", revision: 3)
+    expect is_usable(trip.ask(100), 34_160, "metre_load", "Bridge", revision: 3)
   })
 }
 
@@ -455,22 +463,18 @@ test "of twenty edits that are made at once from one revision, just one is kept"
 test "a route is unusable if the tare is too heavy or the speed too high, and has no payload"
     with scenarios {
   with_server(() => {
-    trip = plan_trip([two_bands("Plain"), two_bands("Trestle", 5_000)])
+    trip = set_up_trip([two_bands("Plain"), two_bands("Trestle", 5_000)])
     heavy = trip.ask(100)
-    expect heavy.text_at("status") == "unusable" and heavy.text_at("weakest_section") == "Trestle"
-    expect heavy.int_at("excess_kg") == 2_000 and not heavy.contains("payload_kg")
+    expect is_unusable(heavy, "axle_load", "Trestle") and heavy.int_at("excess_kg") == 2_000
     expect trip.ask(80).int_at("payload_kg") == 6_000
-
-    fast = trip.ask(121)
-    expect fast.text_at("status") == "unusable" and fast.text_at("limited_by") == "speed"
-    expect not fast.contains("payload_kg")
+    expect is_unusable(trip.ask(121), "speed", "Plain")
   })
 }
 
 test "a question needs a speed in range, a known route, and a wagon type of the team's own"
     with scenarios {
   with_server(() => {
-    trip = plan_trip([two_bands("Plain")])
+    trip = set_up_trip([two_bands("Plain")])
     expect trip.ask(0).status() == 400 and trip.ask(1_001).status() == 400
     expect Trip { ..trip, route: "nowhere" }.ask(100).status() == 404
     expect Trip { ..trip, planners: trip.owner }.ask(100).status() == 404
@@ -479,14 +483,14 @@ test "a question needs a speed in range, a known route, and a wagon type of the 
 
 test "an answer is reused until a section or the wagon type changes" with scenarios {
   with_server(() => {
-    trip = plan_trip([two_bands("Plain"), two_bands("Bridge")])
+    trip = set_up_trip([two_bands("Plain"), two_bands("Bridge")])
     first = trip.ask(100)
     wait(48h)
     expect trip.ask(100).body == first.body
 
     _ = trip.owner.set_limits(trip.route, revision: 1, two_bands("Bridge", 18_000))
     lowered = trip.ask(100)
-    expect lowered.int_at("payload_kg") == 50_000 and lowered.text_at("weakest_section") == "Bridge"
+    expect is_usable(lowered, 50_000, "axle_load", "Bridge", revision: 2)
     expect lowered.text_at("computed_at") != first.text_at("computed_at")
 
     trip.set_tare(23_000)
@@ -499,7 +503,7 @@ test "an answer is reused until a section or the wagon type changes" with scenar
 
 test "an answer isn't reused for another route, or for another team" with scenarios {
   with_server(() => {
-    trip = plan_trip([two_bands("Plain")])
+    trip = set_up_trip([two_bands("Plain")])
     first = trip.ask(100)
     wait(1s)
     branch = Trip { ..trip, route: trip.owner.add_route([two_bands("Plain", 16_000)]) }
@@ -518,7 +522,7 @@ test "an answer isn't reused for another route, or for another team" with scenar
 test "an answer isn't given again once its route, its wagon type or the planner has gone"
     with scenarios {
   with_server(() => {
-    trip = plan_trip([two_bands("Plain")])
+    trip = set_up_trip([two_bands("Plain")])
     (bo, seat) = trip.planners.add("bo", "member")
     expect bo.get(trip.path("payload", 100)).status() == 200
 
@@ -535,7 +539,7 @@ test "an answer isn't given again once its route, its wagon type or the planner 
 
 test "questions that race with a lower limit leave no old answer behind" with scenarios {
   with_server(() => {
-    trip = plan_trip([two_bands("Bridge")])
+    trip = set_up_trip([two_bands("Bridge")])
     payloads = simulate(only: [], () => tasks.map_index(3, i => {
       if i == 0 {
         expect trip.owner.set_limits(trip.route, revision: 1, two_bands("Bridge", 18_000)).status()
@@ -553,7 +557,7 @@ test "questions that race with a lower limit leave no old answer behind" with sc
 test "when a section and a wagon type change at once, each editor's next answer has their edit"
     with scenarios {
   with_server(() => {
-    trip = plan_trip([two_bands("Bridge")])
+    trip = set_up_trip([two_bands("Bridge")])
     payloads = simulate(only: [], () => tasks.map_index(3, i => {
       if i == 0 {
         expect trip.owner.set_limits(trip.route, revision: 1, two_bands("Bridge", 18_000)).status()
@@ -573,7 +577,7 @@ test "when a section and a wagon type change at once, each editor's next answer 
 
 test "whatever fails, a lower limit that was acknowledged is obeyed" with scenarios {
   with_server(() => {
-    trip = plan_trip([two_bands("Bridge")])
+    trip = set_up_trip([two_bands("Bridge")])
     expect trip.ask(100).int_at("payload_kg") == 58_000
     reply =
       simulate(() => trip.owner.set_limits(trip.route, revision: 1, two_bands("Bridge", 18_000)))
@@ -587,7 +591,7 @@ test "whatever fails, a lower limit that was acknowledged is obeyed" with scenar
 
 test "a planner downloads a route's limits as CSV" with scenarios {
   with_server(() => {
-    trip = plan_trip([two_bands("Plain"), two_bands("Bridge", 18_000)])
+    trip = set_up_trip([two_bands("Plain"), two_bands("Bridge", 18_000)])
     sheet = trip.planners.manager.get(trip.path("limits.csv", 80))
     expect sheet.header("content-type") == "text/csv; charset=utf-8"
     expect sheet.body.lines()[2]
@@ -595,8 +599,8 @@ test "a planner downloads a route's limits as CSV" with scenarios {
   })
 }
 
-fn plan_quarry_trip() -> Trip {
-  trip = plan_trip([
+fn set_up_quarry_trip() -> Trip {
+  trip = set_up_trip([
     section("Spur", 8_000, [(22_500, 60), (20_000, 100)]),
     section("Viaduct", 6_400, [(22_500, 100)]),
   ])
@@ -621,11 +625,18 @@ fn Trip.expect_stepped(self, step_kg: Int, stepped_kg: Int, speed: Int = 100) {
   expect stepped.body == "{exact.body.trim_suffix("}")},\"stepped_payload_kg\":{stepped_kg}}"
 }
 
-fn is_usable(reply: scenarios.Reply, payload_kg: Int, limited_by: Str, weakest: Str) -> Bool {
+fn is_usable(
+  reply: scenarios.Reply,
+  payload_kg: Int,
+  limited_by: Str,
+  weakest: Str,
+  revision: Int = 1,
+) -> Bool {
   reply.text_at("status") == "usable"
     and reply.int_at("payload_kg") == payload_kg
     and reply.text_at("limited_by") == limited_by
     and reply.text_at("weakest_section") == weakest
+    and reply.int_at("route_revision") == revision
 }
 
 fn is_unusable(reply: scenarios.Reply, limited_by: Str, weakest: Str) -> Bool {
@@ -638,7 +649,7 @@ fn is_unusable(reply: scenarios.Reply, limited_by: Str, weakest: Str) -> Bool {
 test "a step adds the payload in whole steps, and changes nothing else in the answer"
     with scenarios {
   with_server(() => {
-    trip = plan_quarry_trip()
+    trip = set_up_quarry_trip()
     first = trip.ask_in_steps(1_000)
     expect is_usable(first, 58_300, "axle_load", "Spur")
     for (step_kg, stepped_kg) in [
@@ -664,7 +675,7 @@ test "a step adds the payload in whole steps, and changes nothing else in the an
 test "a stepped payload may be run, even where the nearest multiple would overload the route"
     with scenarios {
   with_server(() => {
-    trip = plan_quarry_trip()
+    trip = set_up_quarry_trip()
     trip.expect_stepped(500, 58_000)
     expect trip.plan(58_000).steady_speed_kmh == 100 and trip.plan(58_500).steady_speed_kmh == 60
 
@@ -676,12 +687,11 @@ test "a stepped payload may be run, even where the nearest multiple would overlo
 
 test "a stepped payload follows changes to the route and the wagon type" with scenarios {
   with_server(() => {
-    trip = plan_quarry_trip()
+    trip = set_up_quarry_trip()
     trip.expect_stepped(1_000, 58_000)
 
     _ = trip.owner.set_limits(trip.route, revision: 1, section("Spur", 8_000, [(19_000, 100)]))
-    lowered = trip.ask_in_steps(1_000)
-    expect lowered.int_at("payload_kg") == 54_300 and lowered.int_at("route_revision") == 2
+    expect is_usable(trip.ask_in_steps(1_000), 54_300, "axle_load", "Spur", revision: 2)
     trip.expect_stepped(1_000, 54_000)
 
     trip.set_tare(20_900)
@@ -696,11 +706,11 @@ test "a stepped payload follows changes to the route and the wagon type" with sc
 
 test "a bad step is refused by name, and a good one doesn't change who may ask" with scenarios {
   with_server(() => {
-    trip = plan_quarry_trip()
+    trip = set_up_quarry_trip()
     team = trip.planners
     for bad in ["0", "-500", "2.5", "1000000001", "", "tonne", "99999999999999999999"] {
       reply = team.manager.get("{trip.path("payload", 100)}&step_kg={bad}")
-      expect reply.status() == 400 and reply.text_at("field") == "step_kg"
+      expect is_bad_field(reply, "step_kg")
     }
 
     expect trip.ask_in_steps(0, speed: 0).text_at("field") == "speed_kmh"
@@ -714,7 +724,7 @@ test "a bad step is refused by name, and a good one doesn't change who may ask" 
 
 test "the run plan and both sheets ignore a step" with scenarios {
   with_server(() => {
-    trip = plan_quarry_trip()
+    trip = set_up_quarry_trip()
     for path in [
       trip.path("limits.csv", 100),
       trip.run_path("run-plan", 58_100),
@@ -731,7 +741,7 @@ test "the run plan and both sheets ignore a step" with scenarios {
 
 test "planners who ask at once in different steps each get their own" with scenarios {
   with_server(() => {
-    trip = plan_quarry_trip()
+    trip = set_up_quarry_trip()
     steps = [1_000, 250, 200]
     stepped = simulate(only: [], () => {
       tasks.map_index(3, i => trip.ask_in_steps(steps[i]).int_at("stepped_payload_kg"))
@@ -743,7 +753,7 @@ test "planners who ask at once in different steps each get their own" with scena
 }
 
 // Boxcar over Branch, which both belong to Ola's team.
-fn plan_branch_trip() -> Trip {
+fn set_up_branch_trip() -> Trip {
   team = found_track_owner("ola")
   Trip {
     owner: team,
@@ -757,7 +767,7 @@ fn Trip.wagon_path(self) -> Text { "{@planners.path}/wagon-types/{@wagon_type}" 
 
 test "a rename of a wagon type can't undo a tare that its sender hasn't seen" with scenarios {
   with_server(() => {
-    trip = plan_branch_trip()
+    trip = set_up_branch_trip()
     (ola, mia) = (trip.planners.manager, trip.planners.add("mia", "member").0)
 
     // Both send back the copy that they read, with one change.
@@ -781,7 +791,7 @@ fn Trip.replace_wagon(
 test "replacing a wagon type needs its current revision, and outsiders are refused first"
     with scenarios {
   with_server(() => {
-    trip = plan_branch_trip()
+    trip = set_up_branch_trip()
     (team, outsider) = (trip.planners, found_team("cy").manager)
     (ola, mia) = (team.manager, team.add("mia", "member").0)
     expect ola.get(trip.wagon_path()).int_at("revision") == 1
@@ -805,7 +815,7 @@ test "replacing a wagon type needs its current revision, and outsiders are refus
       ("colour", renamed.put("revision", 2).put("colour", "red").finish()),
     ] {
       reply = mia.put(trip.wagon_path(), body)
-      expect reply.status() == 400 and reply.text_at("field") == field
+      expect is_bad_field(reply, field)
     }
 
     for revision in [some(1), some(2), none] {
@@ -821,7 +831,7 @@ test "replacing a wagon type needs its current revision, and outsiders are refus
 test "a rename adds one revision, however often it's repeated, and keeps the answer"
     with scenarios {
   with_server(() => {
-    trip = plan_branch_trip()
+    trip = set_up_branch_trip()
     mia = trip.planners.add("mia", "member").0.with_header("idempotency-key", "k")
     trip.set_tare(23_000)
     before = trip.ask(100)
@@ -841,7 +851,7 @@ test "of sixteen replacements of a wagon type that are sent at once, just one is
     with scenarios {
   set_time_limit(120s)
   with_server(() => {
-    trip = plan_branch_trip()
+    trip = set_up_branch_trip()
     ola = trip.planners.manager
     for _ in 1..3 { trip.set_tare(23_000) }
 
@@ -918,7 +928,7 @@ fn unusable_at_bridge(limited_by: Text, excess_kg: Int, max: Int?, free: Int?) -
 test "a plan slows for the track and for the load, where the payload answer is unusable"
     with scenarios {
   with_server(() => {
-    trip = plan_trip(valley)
+    trip = set_up_trip(valley)
     (yard, bank) = (for_speed("Yard", 40), for_speed("Bank", 90))
     expect trip.plan(50_000) == usable(steady: 40, [yard, bank], max: 67_856, free: 50_000)
     expect trip.ask_plan(50_000).route_revision == 1
@@ -926,15 +936,13 @@ test "a plan slows for the track and for the load, where the payload answer is u
     expect trip.plan(66_000).slowings
       == [yard, for_axles("Bridge", 40, 4_000), for_axles("Bank", 60, 8_000)]
 
-    answer = trip.ask(100)
-    expect answer.text_at("status") == "unusable" and answer.text_at("limited_by") == "speed"
-    expect answer.text_at("weakest_section") == "Yard"
+    expect is_unusable(trip.ask(100), "speed", "Yard")
   })
 }
 
 test "a slower train has fewer slowings, and a greater free payload" with scenarios {
   with_server(() => {
-    trip = plan_trip(valley)
+    trip = set_up_trip(valley)
     slowings = [for_speed("Yard", 40), for_axles("Bank", 60, 2_000)]
     expect trip.plan(60_000, speed: 70)
       == usable(steady: 40, copy slowings[..], max: 67_856, free: 58_000)
@@ -944,7 +952,7 @@ test "a slower train has fewer slowings, and a greater free payload" with scenar
 
 test "a load above the greatest is unusable at the section that it exceeds most" with scenarios {
   with_server(() => {
-    trip = plan_trip(valley)
+    trip = set_up_trip(valley)
     expect trip.plan(67_856).status == "usable"
     for (load_kg, excess_kg) in [(67_857, 1), (70_000, 2_144), (1_000_000_000, 999_932_144)] {
       expect trip.plan(load_kg)
@@ -955,7 +963,7 @@ test "a load above the greatest is unusable at the section that it exceeds most"
 
 test "a plan leaves out the figures that not even the empty wagon has" with scenarios {
   with_server(() => {
-    hoppers = plan_trip(valley)
+    hoppers = set_up_trip(valley)
     trip = Trip {
       ..hoppers,
       wagon_type: hoppers.planners.add_wagon_type("Crane", four_axle_wagon(76_000)),
@@ -975,7 +983,7 @@ test "a plan leaves out the figures that not even the empty wagon has" with scen
 
 test "a plan is reused until the route or the wagon type changes" with scenarios {
   with_server(() => {
-    trip = plan_trip(valley)
+    trip = set_up_trip(valley)
     first = trip.ask_plan(66_000)
     wait(48h)
     expect trip.ask_plan(66_000) == first
@@ -1004,7 +1012,7 @@ test "a plan is reused until the route or the wagon type changes" with scenarios
 
 test "plans that race with a lower limit leave no old plan behind" with scenarios {
   with_server(() => {
-    trip = plan_trip([two_bands("Bridge")])
+    trip = set_up_trip([two_bands("Bridge")])
     speeds = simulate(only: [], () => tasks.map_index(3, i => {
       if i == 0 {
         expect trip.owner.set_limits(trip.route, revision: 1, two_bands("Bridge", 18_000)).status()
@@ -1022,7 +1030,7 @@ test "plans that race with a lower limit leave no old plan behind" with scenario
 
 test "a plan's sheet has a row for every section, even if the plan is unusable" with scenarios {
   with_server(() => {
-    trip = plan_trip(valley)
+    trip = set_up_trip(valley)
     sheet = trip.planners.manager.get(trip.run_path("run-plan.csv", 67_900))
     expect sheet.header("content-type") == "text/csv; charset=utf-8"
     expect sheet.header("content-disposition").starts_with(`attachment; filename="run-plan.csv"`)
@@ -1039,7 +1047,7 @@ test "a plan's sheet has a row for every section, even if the plan is unusable" 
 
 test "only a team's people and keys get its plans, and only over a published route" with scenarios {
   with_server(() => {
-    trip = plan_trip(valley)
+    trip = set_up_trip(valley)
     (team, other) = (trip.planners, trip.owner)
     path = trip.run_path(each("run-plan", "run-plan.csv"), 66_000)
     expect team.add_key(team.manager).0.get(path).status() == 200
@@ -1054,7 +1062,7 @@ test "only a team's people and keys get its plans, and only over a published rou
 
 test "a plan's question is refused with the name of a missing or bad field" with scenarios {
   with_server(() => {
-    trip = plan_trip(valley)
+    trip = set_up_trip(valley)
     path = trip.run_path(each("run-plan", "run-plan.csv"), 66_000)
     for (field, good, bad_values) in [
       ("load_kg", "66000", ["", "-1", "1.5", "1000000001"]),
@@ -1062,13 +1070,13 @@ test "a plan's question is refused with the name of a missing or bad field" with
     ] {
       for bad in bad_values {
         reply = trip.planners.manager.get(path.replace("{field}={good}", "{field}={bad}"))
-        expect reply.status() == 400 and reply.text_at("field") == field
+        expect is_bad_field(reply, field)
       }
     }
 
     for field in ["route", "wagon_type", "speed_kmh", "load_kg"] {
       reply = trip.planners.manager.get(path.replace("{field}=", "other="))
-      expect reply.status() == 400 and reply.text_at("field") == field
+      expect is_bad_field(reply, field)
     }
   })
 }
@@ -1076,7 +1084,7 @@ test "a plan's question is refused with the name of a missing or bad field" with
 test "a plan over the longest route has a slowing for each section" with scenarios {
   with_server(() => {
     bands = List<(LimitKg, SpeedKmh)>.filled_by(20, i => (30_000 - 500 * i, 10 + 10 * i))
-    trip = plan_trip(List.filled_by(1_000, i => section("S{i}", 8_000, bands)))
+    trip = set_up_trip(List.filled_by(1_000, i => section("S{i}", 8_000, bands)))
 
     slowings = List.filled_by(1_000, i => for_axles("S{i}", 110, 2_000))
     for speed in [200, 1_000] {
@@ -1375,16 +1383,21 @@ fn Trip.correct(self, by: TestClient, revision: Int, correction: Correction) -> 
   }
 }
 
-data Attempt { correction: Correction, has_key: Bool, is_full: Bool, is_full_at_repeat: Bool }
+data Attempt {
+  correction: Correction,
+  has_idempotency_key: Bool,
+  is_full: Bool,
+  is_full_at_repeat: Bool,
+}
 
 test "a correction is saved just once, with or without a key, and however full memory is" (
   attempts: [Attempt; 6],
 ) with scenarios {
   set_time_limit(120s)
   with_server(() => {
-    trip = plan_branch_trip()
+    trip = set_up_branch_trip()
     for i, attempt in attempts {
-      Attempt { correction, has_key, is_full, is_full_at_repeat } = attempt
+      Attempt { correction, has_idempotency_key, is_full, is_full_at_repeat } = attempt
       (path, field, kg) = match correction {
         :section_limit(kg) | :route_limit(kg) =>
           ("/routes/{trip.route}", "sections.0.bands.0.max_axle_kg", Int(kg))
@@ -1392,7 +1405,7 @@ test "a correction is saved just once, with or without a key, and however full m
       }
 
       ola = trip.owner.manager
-      sender = if has_key { ola.with_header("idempotency-key", "k{i}") } else { ola }
+      sender = if has_idempotency_key { ola.with_header("idempotency-key", "k{i}") } else { ola }
       revision = ola.get(path).int_at("revision")
       runtime.simulate_memory_shortage(is_full)
       first = trip.correct(sender, revision, correction)
@@ -1400,7 +1413,7 @@ test "a correction is saved just once, with or without a key, and however full m
 
       runtime.simulate_memory_shortage(is_full_at_repeat)
       repeat = trip.correct(sender, revision, correction)
-      if has_key and not is_full and not is_full_at_repeat {
+      if has_idempotency_key and not is_full and not is_full_at_repeat {
         expect repeat.body == first.body
       } else {
         expect is_refusal(repeat, 409, "stale_revision")
@@ -1415,9 +1428,9 @@ test "a correction is saved just once, with or without a key, and however full m
 test "a full server stores nothing new, but takes another band, a repeat and a removal"
     with scenarios {
   with_server(() => {
-    trip = plan_branch_trip()
+    trip = set_up_branch_trip()
     (team, ola) = (trip.owner, trip.owner.manager)
-    ((_, seat), outsider) = (team.add("mia", "manager"), sign_up("cy"))
+    ((_, seat), outsider) = (team.add("mia", "manager"), join("cy"))
     repeater = ola.with_header("idempotency-key", "k")
     added = repeater.post("{team.path}/wagon-types", wagon_body("Hopper", hopper))
     runtime.simulate_memory_shortage(true)
@@ -1466,7 +1479,7 @@ fn Crew.add_key(self, manager: TestClient) -> (TestClient, Text) {
 
 test "a key plans for its own team and changes nothing, until it's revoked" with scenarios {
   with_server(() => {
-    trip = plan_trip([two_bands("Plain")])
+    trip = set_up_trip([two_bands("Plain")])
     team = trip.planners
     (tool, key_path) = team.add_key(team.manager)
     expect tool.get("/routes").text_at("items.0.id") == trip.route
@@ -1486,7 +1499,7 @@ test "only a manager makes a key, with their password, and it outlasts them" wit
   with_server(() => {
     team = found_team("ann")
     expect ask_for_key(team.add("bo", "member").0, team).status() == 403
-    expect ask_for_key(sign_up("di"), team).status() == 404
+    expect ask_for_key(join("di"), team).status() == 404
     expect team.manager.post("{team.path}/keys", "label=planner&password=wrong+password", :form)
         .status()
       == 403
@@ -1503,7 +1516,7 @@ test "only a manager makes a key, with their password, and it outlasts them" wit
 test "only a team's managers can tell that it has no room for another key" with scenarios {
   with_server(() => {
     team = found_team("ann")
-    (member, outsider) = (team.add("bo", "member").0, sign_up("di"))
+    (member, outsider) = (team.add("bo", "member").0, join("di"))
     for _ in 0..100 { expect ask_for_key(team.manager, team).status() == 201 }
     expect ask_for_key(team.manager, team).status() == 409
 
@@ -1588,21 +1601,18 @@ test "an invitation's code is shown once, and is neither stored nor logged" with
   })
 }
 
-fn join(name: Str, code: Str?, password: Str = "good password") -> scenarios.Reply {
-  var body = json.object().put("name", name).put("password", password)
-  if code is some(sent) { body = body.put("code", sent) }
-  anonymous().post("/join", body.finish())
-}
-
-fn can_log_in(name: Str) -> Bool {
-  anonymous().post("/login", "name={name}&password=good+password", :form).status() == 200
+test "a join may be sent as a form" with scenarios {
+  with_server(() => {
+    joined = anonymous().post("/join", "name=ann&password=ann+password&code={invite()}", :form)
+    expect as_user("ann").with_login(joined).get("/teams").status() == 200 and can_log_in("ann")
+  })
 }
 
 test "a stranger gets no account, and can't tell which names are taken" with scenarios {
   with_server(() => {
     _ = invite()  // This one is for someone else.
     for code in [none, some(""), some("nonsense")] {
-      for name in ["ann", "admin"] { expect is_refusal(join(name, code), 403, "not_invited") }
+      for name in ["ann", "admin"] { expect is_refusal(try_join(name, code), 403, "not_invited") }
     }
 
     expect not can_log_in("ann")
@@ -1612,20 +1622,20 @@ test "a stranger gets no account, and can't tell which names are taken" with sce
 test "a code outlasts refused joins and a restart, and then makes just one account" with scenarios {
   with_server(() => {
     code = invite()
-    expect is_refusal(join("admin", code), 409, "taken")
-    expect is_refusal(join("", code), 400, "bad_name")
-    expect is_refusal(join("ann", code, password: "a"), 400, "bad_password")
+    expect is_refusal(try_join("admin", code), 409, "taken")
+    expect is_refusal(try_join("", code), 400, "bad_name")
+    expect is_refusal(try_join("ann", code, password: "a"), 400, "bad_password")
     kill()
     start([])
 
-    joined = join("ann", code)
+    joined = try_join("ann", code)
     expect joined.status() == 200 and joined.text_at("name") == "ann" and joined.int_at("role") == 0
     expect as_user("ann").with_login(joined).get("/teams").status() == 200
     kill()
     start([])
 
-    expect is_refusal(join("bob", code), 403, "not_invited") and not can_log_in("bob")
-    expect is_refusal(join("ann", code), 403, "not_invited")
+    expect is_refusal(try_join("bob", code), 403, "not_invited") and not can_log_in("bob")
+    expect is_refusal(try_join("ann", code), 403, "not_invited")
   })
 }
 
@@ -1633,7 +1643,7 @@ test "of ten joins that are sent at once with one code, just one makes an accoun
   set_time_limit(120s)
   with_server(() => {
     code = invite()
-    replies = simulate(only: [], () => tasks.map_index(10, i => join("person{i}", code)))
+    replies = simulate(only: [], () => tasks.map_index(10, i => try_join("person{i}", code)))
     expect replies.count(reply => reply.status() == 200) == 1
     expect replies.count(reply => is_refusal(reply, 403, "not_invited")) == 9
     for i, reply in replies { expect can_log_in("person{i}") == (reply.status() == 200) }
@@ -1645,10 +1655,10 @@ test "when two joins race for a name, the loser is told of a used code, or keeps
   with_server(() => {
     (first, shares_code) = (invite(), each(true, false))
     codes = [first, if shares_code { first } else { invite() }]
-    statuses = simulate(only: [], () => tasks.map_index(2, i => join("ann", codes[i]).status()))
+    statuses = simulate(only: [], () => tasks.map_index(2, i => try_join("ann", codes[i]).status()))
     expect statuses.sorted() == [200, if shares_code { 403 } else { 409 }]
     for i, code in codes {
-      expect join("person{i}", code).status() == if statuses[i] == 409 { 200 } else { 403 }
+      expect try_join("person{i}", code).status() == if statuses[i] == 409 { 200 } else { 403 }
     }
   })
 }
@@ -1657,20 +1667,20 @@ test "whatever fails during a join, its code is used up if and only if it made t
     with scenarios {
   with_server(() => {
     code = invite()
-    reply = simulate(() => join("ann", code))
+    reply = simulate(() => try_join("ann", code))
     has_account = can_log_in("ann")
     expect has_account or reply.end is not :status(200)
-    expect join("bob", code).status() == if has_account { 403 } else { 200 }
+    expect try_join("bob", code).status() == if has_account { 403 } else { 200 }
   })
 }
 
 test "a manager adds someone who joined under an email address, and changes their role"
     with scenarios {
   with_server(() => {
-    trip = plan_branch_trip()
+    trip = set_up_branch_trip()
     (ola, path) = (trip.planners.manager, "{trip.planners.path}/members")
     for name in ["ann@rail.example", "ann@quarry", "bo@"] {
-      person = as_user(name).with_login(join(name, invite()))
+      person = join(name)
       for role in ["member", "manager"] {
         added = ola.post(path, json.object().put("name", name).put("role", role).finish())
         expect added.status() == 200 and added.text_at("name") == name
@@ -1679,7 +1689,7 @@ test "a manager adds someone who joined under an email address, and changes thei
       }
     }
 
-    expect is_refusal(join("ann@rail.example", invite()), 409, "taken")
+    expect is_refusal(try_join("ann@rail.example", invite()), 409, "taken")
     expect ola.post(path, `{"name":"nobody@rail.example","role":"member"}`).status() == 400
   })
 }
@@ -1690,19 +1700,19 @@ test "a code works until its `expires_at`, and not at it" with scenarios {
     for i, (time_left, status) in [(1s, 200), (0s, 403)] {
       expires_at = time.parse(invitations[i].text_at("expires_at")) else panic("it's a time")
       scenarios.move_clock(expires_at - time_left - Moment.from_ms(scenarios.checkpoint().at))
-      expect join("person{i}", invitations[i].text_at("code")).status() == status
+      expect try_join("person{i}", invitations[i].text_at("code")).status() == status
     }
   })
 }
 
 fn start_with_admin(name: Str) {
-  start(["ADMIN_NAME={name}", "ADMIN_PASSWORD={name} password"])
+  start(["ADMIN_NAME={name}", "ADMIN_PASSWORD={password_of(name)}"])
 }
 
 test "a start that makes a new admin ends the old one's rights and invitations, and nothing else"
     with scenarios {
   with_server(() => {
-    trip = plan_branch_trip()
+    trip = set_up_branch_trip()
     (open_session, code) = (admin(), invite())
     start_with_admin("keeper")
 
@@ -1713,8 +1723,9 @@ test "a start that makes a new admin ends the old one's rights and invitations, 
       expect old_admin.get("/routes").status() == 200
     }
 
-    expect is_refusal(join("ann", code), 403, "not_invited")
-    expect join("ann", log_in("keeper").post("/invitations", "").text_at("code")).status() == 200
+    expect is_refusal(try_join("ann", code), 403, "not_invited")
+    expect try_join("ann", log_in("keeper").post("/invitations", "").text_at("code")).status()
+      == 200
     expect trip.ask(100).int_at("payload_kg") == 58_300
 
     start_with_admin("admin")
@@ -1726,8 +1737,8 @@ test "a start that makes a new admin ends the old one's rights and invitations, 
 test "a start that makes no new admin changes nobody's rights, password or invitation"
     with scenarios {
   with_server(() => {
-    (ola, open_session, code) = (sign_up("ola"), admin(), invite())
-    expect join("cy@rail.example", invite()).status() == 200
+    (ola, open_session, code) = (join("ola"), admin(), invite())
+    expect try_join("cy@rail.example", invite()).status() == 200
     for (name, password) in [
       ("ola", "other password"),
       ("cy@rail.example", "other password"),
@@ -1742,7 +1753,7 @@ test "a start that makes no new admin changes nobody's rights, password or invit
       expect ola.post("/invitations", "").status() == 403
     }
 
-    expect join("ann", code).status() == 200
+    expect try_join("ann", code).status() == 200
   })
 }
 
@@ -1782,7 +1793,7 @@ test "after any starts, only the newest admin has the rights, and only their cod
       }
 
       expect_only_admin(current, sessions, team)
-      expect join("person{i}", code).status() == if is_new { 403 } else { 200 }
+      expect try_join("person{i}", code).status() == if is_new { 403 } else { 200 }
     }
   })
 }
@@ -1795,13 +1806,13 @@ test "whatever fails as the admin is replaced, there's just one, and old codes e
     simulate(() => start_with_admin("keeper"))
     start_with_admin("")
 
-    login = anonymous().post("/login", "name=keeper&password=keeper+password", :form)
+    login = try_log_in("keeper")
     if login.status() == 200 {
       expect_only_admin("keeper", [old_admin, as_user("keeper").with_login(login)], team)
-      expect is_refusal(join("ann", code), 403, "not_invited")
+      expect is_refusal(try_join("ann", code), 403, "not_invited")
     } else {
       expect_only_admin("admin", [old_admin], team)
-      expect join("ann", code).status() == 200
+      expect try_join("ann", code).status() == 200
     }
   })
 }
