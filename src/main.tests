@@ -13,75 +13,19 @@ import ./figures { LimitKg, Name, Section, SpeedKmh, TareKg, Train, Wagon }
 import ./fixtures { boxcar, four_axle_wagon, hopper, one_band, section, two_bands, valley }
 import ./plain_answer { PlainAnswer }
 import ./plain_plan { PlainPlan, PlainRow, PlainSlowing }
+import ./scenes/helpers/crew {
+  ask_for_key, coast, Crew, found_team, found_track_owner, wagon_body, wagon_fields,
+}
+import ./scenes/helpers/people {
+  admin, can_log_in, invite, join, log_in, start_with_admin, try_join, try_log_in,
+}
+import ./scenes/helpers/replies { is_bad_field, is_refusal, is_unusable, is_usable }
+import ./scenes/helpers/trip {
+  PlanReply, set_up_branch_trip, set_up_quarry_trip, set_up_trip, Trip,
+}
 
-fn with_server(scenario: fn()) {
+pub fn with_server(scenario: fn()) {
   scenarios.run(main, settings: ["ADMIN_NAME=admin", "ADMIN_PASSWORD=admin password"], scenario)
-}
-
-// Everyone's password is their name, and then "password".
-fn password_of(name: Str) -> Text { "{name} password" }
-
-fn try_log_in(name: Str) -> scenarios.Reply {
-  anonymous().post("/login", "name={name}&password={password_of(name).percent_encode()}", :form)
-}
-
-fn can_log_in(name: Str) -> Bool { try_log_in(name).status() == 200 }
-
-fn log_in(name: Str) -> TestClient { as_user(name).with_login(try_log_in(name)) }
-
-fn admin() -> TestClient { log_in("admin") }
-
-fn invite() -> Text { admin().post("/invitations", "").text_at("code") }
-
-fn try_join(name: Str, code: Str?, password: Text? = none) -> scenarios.Reply {
-  var body = json.object().put("name", name).put("password", password else password_of(name))
-  if code is some(sent) { body = body.put("code", sent) }
-  anonymous().post("/join", body.finish())
-}
-
-// Unless they're given a code, they're invited first.
-fn join(name: Str, code: Text? = none) -> TestClient {
-  as_user(name).with_login(try_join(name, code else invite()))
-}
-
-// A team, and its founder.
-data Crew { manager: TestClient, id: Text, path: Text }
-
-fn found_team(name: Str, code: Text? = none) -> Crew {
-  manager = join(name, code)
-  id = manager.post("/teams", json.object().put("name", "{name} rail").finish()).text_at("id")
-  Crew { manager, id, path: "/teams/{id}" }
-}
-
-// Signs someone up and adds them to the team. Returns them, and the path of their membership.
-fn Crew.add(self, name: Str, role: Str) -> (TestClient, Text) {
-  client = join(name)
-  body = json.object().put("name", name).put("role", role).finish()
-  (client, "{@path}/members/{@manager.post("{@path}/members", body).text_at("id")}")
-}
-
-fn found_track_owner(name: Str) -> Crew {
-  team = found_team(name)
-  expect admin().put("/track-owners/{team.id}", "").status() == 200
-  team
-}
-
-fn wagon_fields(name: Str, wagon: Wagon) -> json.Writer {
-  json.object()
-    .put("name", name)
-    .put("tare_kg", wagon.tare_kg)
-    .put("axles", wagon.axles)
-    .put("length_mm", wagon.length_mm)
-}
-
-// The body of a request that adds a wagon type, or with a revision, of one that replaces it.
-fn wagon_body(name: Str, wagon: Wagon, revision: Int? = none) -> Text {
-  fields = wagon_fields(name, wagon)
-  if revision is some(seen) { fields.put("revision", seen).finish() } else { fields.finish() }
-}
-
-fn Crew.add_wagon_type(self, name: Str, wagon: Wagon) -> Text {
-  @manager.post("{@path}/wagon-types", wagon_body(name, wagon)).text_at("id")
 }
 
 test "a team is founded once for each idempotency key, even across a crash" with scenarios {
@@ -176,14 +120,6 @@ test "only the admin approves a track owner, or withdraws that" with scenarios {
   })
 }
 
-fn coast(sections: List<Section>) -> Text {
-  json.object().put("name", "Coast").put("sections", sections).finish()
-}
-
-fn Crew.add_route(self, sections: List<Section>) -> Text {
-  @manager.post("{@path}/routes", coast(sections)).text_at("id")
-}
-
 test "a track owner records a route, which anyone signed in can read and nobody else can delete"
     with scenarios {
   with_server(() => {
@@ -214,20 +150,6 @@ test "a route is refused if it has no sections, repeats a name, or is stricter a
       expect reply.status() == 400 and reply.text_at("field").starts_with("sections")
     }
   })
-}
-
-fn Crew.set_limits(self, route: Str, revision: Int, changed: Section) -> scenarios.Reply {
-  body = json.object()
-    .put("revision", revision)
-    .put("bands", changed.bands)
-    .put("max_kg_per_metre", changed.max_kg_per_metre)
-
-  @manager.put("{@path}/routes/{route}/sections/{changed.name.percent_encode()}", body.finish())
-}
-
-fn Crew.replace_route(self, route: Str, revision: Int, sections: List<Section>) -> scenarios.Reply {
-  body = json.object().put("revision", revision).put("name", "Coast").put("sections", sections)
-  @manager.put("{@path}/routes/{route}", body.finish())
 }
 
 test "a route can't be replaced by someone who hasn't seen its latest limits" with scenarios {
@@ -345,25 +267,6 @@ test "a track owner's routes are hidden while its approval is withdrawn" with sc
   })
 }
 
-// A track owner's route, and another team's hopper.
-data Trip { owner: Crew, planners: Crew, route: Text, wagon_type: Text }
-
-fn set_up_trip(sections: List<Section>) -> Trip {
-  (owner, planners) = (found_track_owner("ola"), found_team("ann"))
-  Trip {
-    owner,
-    planners,
-    route: owner.add_route(sections),
-    wagon_type: planners.add_wagon_type("Hopper", hopper),
-  }
-}
-
-fn Trip.path(self, page: Str, speed: Int) -> Text {
-  "{@planners.path}/{page}?route={@route}&wagon_type={@wagon_type}&speed_kmh={speed}"
-}
-
-fn Trip.ask(self, speed: Int) -> scenarios.Reply { @planners.manager.get(@path("payload", speed)) }
-
 test "a planner is told the payload and the weakest section, which can change with the speed"
     with scenarios {
   with_server(() => {
@@ -392,14 +295,6 @@ test "an edit of a section can't undo a lower limit that its sender hasn't seen"
     _ = owner.manager.put(path, body.finish())
     expect trip.ask(100).int_at("payload_kg") == 42_000
   })
-}
-
-fn is_bad_field(reply: scenarios.Reply, field: Str) -> Bool {
-  reply.status() == 400 and reply.text_at("field") == field
-}
-
-fn is_refusal(reply: scenarios.Reply, status: Int, code: Str) -> Bool {
-  reply.status() == status and reply.text_at("error") == code
 }
 
 test "an edit of a section needs the route's current revision, unless it's a repeat"
@@ -599,23 +494,6 @@ test "a planner downloads a route's limits as CSV" with scenarios {
   })
 }
 
-fn set_up_quarry_trip() -> Trip {
-  trip = set_up_trip([
-    section("Spur", 8_000, [(22_500, 60), (20_000, 100)]),
-    section("Viaduct", 6_400, [(22_500, 100)]),
-  ])
-
-  Trip { ..trip, wagon_type: trip.planners.add_wagon_type("Tipper", boxcar) }
-}
-
-fn Trip.step_path(self, step_kg: Int, speed: Int = 100) -> Text {
-  "{@path("payload", speed)}&step_kg={step_kg}"
-}
-
-fn Trip.ask_in_steps(self, step_kg: Int, speed: Int = 100) -> scenarios.Reply {
-  @planners.manager.get(@step_path(step_kg, speed))
-}
-
 // The reply with a step is the reply without one, and then `stepped_payload_kg`.
 fn Trip.expect_stepped(self, step_kg: Int, stepped_kg: Int, speed: Int = 100) {
   stepped = @ask_in_steps(step_kg, speed)
@@ -623,27 +501,6 @@ fn Trip.expect_stepped(self, step_kg: Int, stepped_kg: Int, speed: Int = 100) {
   exact = @ask(speed)
   expect not exact.contains("stepped_payload_kg")
   expect stepped.body == "{exact.body.trim_suffix("}")},\"stepped_payload_kg\":{stepped_kg}}"
-}
-
-fn is_usable(
-  reply: scenarios.Reply,
-  payload_kg: Int,
-  limited_by: Str,
-  weakest: Str,
-  revision: Int = 1,
-) -> Bool {
-  reply.text_at("status") == "usable"
-    and reply.int_at("payload_kg") == payload_kg
-    and reply.text_at("limited_by") == limited_by
-    and reply.text_at("weakest_section") == weakest
-    and reply.int_at("route_revision") == revision
-}
-
-fn is_unusable(reply: scenarios.Reply, limited_by: Str, weakest: Str) -> Bool {
-  reply.text_at("status") == "unusable"
-    and not reply.contains("payload_kg")
-    and reply.text_at("limited_by") == limited_by
-    and reply.text_at("weakest_section") == weakest
 }
 
 test "a step adds the payload in whole steps, and changes nothing else in the answer"
@@ -752,19 +609,6 @@ test "planners who ask at once in different steps each get their own" with scena
   })
 }
 
-// Boxcar over Branch, which both belong to Ola's team.
-fn set_up_branch_trip() -> Trip {
-  team = found_track_owner("ola")
-  Trip {
-    owner: team,
-    planners: team,
-    route: team.add_route([one_band("Spur", 20_000)]),
-    wagon_type: team.add_wagon_type("Boxcar", boxcar),
-  }
-}
-
-fn Trip.wagon_path(self) -> Text { "{@planners.path}/wagon-types/{@wagon_type}" }
-
 test "a rename of a wagon type can't undo a tare that its sender hasn't seen" with scenarios {
   with_server(() => {
     trip = set_up_branch_trip()
@@ -776,16 +620,6 @@ test "a rename of a wagon type can't undo a tare that its sender hasn't seen" wi
     _ = mia.put(trip.wagon_path(), shown.replace("Boxcar", "Boxcar B"))
     expect trip.ask(100).int_at("payload_kg") == 57_000
   })
-}
-
-fn Trip.replace_wagon(
-  self,
-  by: TestClient,
-  revision: Int,
-  name: Str,
-  wagon: Wagon,
-) -> scenarios.Reply {
-  by.put(@wagon_path(), wagon_body(name, wagon, revision))
 }
 
 test "replacing a wagon type needs its current revision, and outsiders are refused first"
@@ -872,28 +706,6 @@ test "of sixteen replacements of a wagon type that are sent at once, just one is
     expect trip.replace_wagon(ola, revision: 4, "Boxcar", boxcar).int_at("revision") == 5
     expect trip.ask(100).int_at("payload_kg") == 58_300
   })
-}
-
-fn Trip.run_path(self, page: Str, load_kg: Int, speed: Int = 100) -> Text {
-  "{@path(page, speed)}&load_kg={load_kg}"
-}
-
-data PlanReply is Json { plan: format.Flat<PlainPlan>, route_revision: Int, computed_at: Text }
-
-fn Trip.ask_plan(self, load_kg: Int, speed: Int = 100) -> PlanReply {
-  reply = @planners.manager.get(@run_path("run-plan", load_kg, speed))
-  expect reply.status() == 200 and not reply.body.contains("null")
-  json.decode_strict<PlanReply>(reply.body)
-}
-
-fn Trip.plan(self, load_kg: Int, speed: Int = 100) -> PlainPlan {
-  @ask_plan(load_kg, speed).plan.value
-}
-
-fn Trip.set_tare(self, tare_kg: TareKg) {
-  revision = @planners.manager.get(@wagon_path()).int_at("revision")
-  expect @replace_wagon(@planners.manager, revision, "Hopper", four_axle_wagon(tare_kg)).status()
-    == 200
 }
 
 fn for_speed(section: Str, speed_kmh: Int) -> PlainSlowing {
@@ -1466,17 +1278,6 @@ test "the admin can be replaced on a full server" with scenarios {
   })
 }
 
-fn ask_for_key(client: TestClient, team: Crew) -> scenarios.Reply {
-  client.post("{team.path}/keys", "label=planner&password={client.name}+password", :form)
-}
-
-// Returns a tool that has a new key of the team's, and the key's path.
-fn Crew.add_key(self, manager: TestClient) -> (TestClient, Text) {
-  key = ask_for_key(manager, self)
-  tool = as_user("{manager.name}-tool").with_header("authorization", "Bearer {key.text_at("key")}")
-  (tool, "{@path}/keys/{key.text_at("id")}")
-}
-
 test "a key plans for its own team and changes nothing, until it's revoked" with scenarios {
   with_server(() => {
     trip = set_up_trip([two_bands("Plain")])
@@ -1703,10 +1504,6 @@ test "a code works until its `expires_at`, and not at it" with scenarios {
       expect try_join("person{i}", invitations[i].text_at("code")).status() == status
     }
   })
-}
-
-fn start_with_admin(name: Str) {
-  start(["ADMIN_NAME={name}", "ADMIN_PASSWORD={password_of(name)}"])
 }
 
 test "a start that makes a new admin ends the old one's rights and invitations, and nothing else"
