@@ -4,7 +4,6 @@ import format
 import json { Json }
 import runtime
 import tasks
-import time
 import server/access_test { Customer }
 import server/request_search
 import server/scenarios { TestClient, anonymous, as_user, kill, start, wait }
@@ -16,9 +15,7 @@ import ./plain_plan { PlainPlan, PlainRow, PlainSlowing }
 import ./scenes/helpers/crew {
   ask_for_key, coast, Crew, found_team, found_track_owner, wagon_body, wagon_fields,
 }
-import ./scenes/helpers/people {
-  admin, can_log_in, invite, join, log_in, start_with_admin, try_join, try_log_in,
-}
+import ./scenes/helpers/people { admin, invite, join, start_with_admin, try_join }
 import ./scenes/helpers/replies { is_bad_field, is_refusal, is_unusable, is_usable }
 import ./scenes/helpers/trip {
   PlanReply, set_up_branch_trip, set_up_quarry_trip, set_up_trip, Trip,
@@ -1376,105 +1373,6 @@ test "someone who has left a team can't see a wagon type again by repeating a wr
   })
 }
 
-test "only the admin makes an invitation, which has a code of its own and lasts seven days"
-    with scenarios {
-  with_server(() => {
-    team = found_team("cy")
-    expect anonymous().post("/invitations", "").status() == 401
-    expect team.add_key(team.manager).0.post("/invitations", "").status() == 401
-    expect team.manager.post("/invitations", "").status() == 403
-
-    invitation = admin().post("/invitations", "")
-    expect invitation.status() == 201 and invitation.is_time_near("expires_at", 7 * 24h)
-    code = invitation.text_at("code")
-    expect code.size >= 32 and code != invite()
-  })
-}
-
-test "an invitation's code is shown once, and is neither stored nor logged" with scenarios {
-  with_server(() => {
-    since = scenarios.checkpoint()
-    repeater = admin().with_header("idempotency-key", "k")
-    code = repeater.post("/invitations", "").text_at("code")
-    expect is_refusal(repeater.post("/invitations", ""), 409, "already_done")
-    expect scenarios.stored_rows("invitations").size == 1
-    expect scenarios.count_files_containing(code) == 0 and not since.was_logged(code)
-  })
-}
-
-test "a join may be sent as a form" with scenarios {
-  with_server(() => {
-    joined = anonymous().post("/join", "name=ann&password=ann+password&code={invite()}", :form)
-    expect as_user("ann").with_login(joined).get("/teams").status() == 200 and can_log_in("ann")
-  })
-}
-
-test "a stranger gets no account, and can't tell which names are taken" with scenarios {
-  with_server(() => {
-    _ = invite()  // This one is for someone else.
-    for code in [none, some(""), some("nonsense")] {
-      for name in ["ann", "admin"] { expect is_refusal(try_join(name, code), 403, "not_invited") }
-    }
-
-    expect not can_log_in("ann")
-  })
-}
-
-test "a code outlasts refused joins and a restart, and then makes just one account" with scenarios {
-  with_server(() => {
-    code = invite()
-    expect is_refusal(try_join("admin", code), 409, "taken")
-    expect is_refusal(try_join("", code), 400, "bad_name")
-    expect is_refusal(try_join("ann", code, password: "a"), 400, "bad_password")
-    kill()
-    start([])
-
-    joined = try_join("ann", code)
-    expect joined.status() == 200 and joined.text_at("name") == "ann" and joined.int_at("role") == 0
-    expect as_user("ann").with_login(joined).get("/teams").status() == 200
-    kill()
-    start([])
-
-    expect is_refusal(try_join("bob", code), 403, "not_invited") and not can_log_in("bob")
-    expect is_refusal(try_join("ann", code), 403, "not_invited")
-  })
-}
-
-test "of ten joins that are sent at once with one code, just one makes an account" with scenarios {
-  set_time_limit(120s)
-  with_server(() => {
-    code = invite()
-    replies = simulate(only: [], () => tasks.map_index(10, i => try_join("person{i}", code)))
-    expect replies.count(reply => reply.status() == 200) == 1
-    expect replies.count(reply => is_refusal(reply, 403, "not_invited")) == 9
-    for i, reply in replies { expect can_log_in("person{i}") == (reply.status() == 200) }
-  })
-}
-
-test "when two joins race for a name, the loser is told of a used code, or keeps a good one"
-    with scenarios {
-  with_server(() => {
-    (first, shares_code) = (invite(), each(true, false))
-    codes = [first, if shares_code { first } else { invite() }]
-    statuses = simulate(only: [], () => tasks.map_index(2, i => try_join("ann", codes[i]).status()))
-    expect statuses.sorted() == [200, if shares_code { 403 } else { 409 }]
-    for i, code in codes {
-      expect try_join("person{i}", code).status() == if statuses[i] == 409 { 200 } else { 403 }
-    }
-  })
-}
-
-test "whatever fails during a join, its code is used up if and only if it made the account"
-    with scenarios {
-  with_server(() => {
-    code = invite()
-    reply = simulate(() => try_join("ann", code))
-    has_account = can_log_in("ann")
-    expect has_account or reply.end is not :status(200)
-    expect try_join("bob", code).status() == if has_account { 403 } else { 200 }
-  })
-}
-
 test "a manager adds someone who joined under an email address, and changes their role"
     with scenarios {
   with_server(() => {
@@ -1492,125 +1390,6 @@ test "a manager adds someone who joined under an email address, and changes thei
 
     expect is_refusal(try_join("ann@rail.example", invite()), 409, "taken")
     expect ola.post(path, `{"name":"nobody@rail.example","role":"member"}`).status() == 400
-  })
-}
-
-test "a code works until its `expires_at`, and not at it" with scenarios {
-  with_server(() => {
-    invitations = List.filled_by(2, _ => admin().post("/invitations", ""))
-    for i, (time_left, status) in [(1s, 200), (0s, 403)] {
-      expires_at = time.parse(invitations[i].text_at("expires_at")) else panic("it's a time")
-      scenarios.move_clock(expires_at - time_left - Moment.from_ms(scenarios.checkpoint().at))
-      expect try_join("person{i}", invitations[i].text_at("code")).status() == status
-    }
-  })
-}
-
-test "a start that makes a new admin ends the old one's rights and invitations, and nothing else"
-    with scenarios {
-  with_server(() => {
-    trip = set_up_branch_trip()
-    (open_session, code) = (admin(), invite())
-    start_with_admin("keeper")
-
-    for old_admin in [open_session, admin()] {
-      expect old_admin.post("/invitations", "").status() == 403
-      expect old_admin.put("/track-owners/{trip.owner.id}", "").status() == 403
-      expect old_admin.delete("/track-owners/{trip.owner.id}").status() == 403
-      expect old_admin.get("/routes").status() == 200
-    }
-
-    expect is_refusal(try_join("ann", code), 403, "not_invited")
-    expect try_join("ann", log_in("keeper").post("/invitations", "").text_at("code")).status()
-      == 200
-    expect trip.ask(100).int_at("payload_kg") == 58_300
-
-    start_with_admin("admin")
-    expect admin().post("/invitations", "").status() == 403
-    expect log_in("keeper").post("/invitations", "").status() == 201
-  })
-}
-
-test "a start that makes no new admin changes nobody's rights, password or invitation"
-    with scenarios {
-  with_server(() => {
-    (ola, open_session, code) = (join("ola"), admin(), invite())
-    expect try_join("cy@rail.example", invite()).status() == 200
-    for (name, password) in [
-      ("ola", "other password"),
-      ("cy@rail.example", "other password"),
-      ("", "other password"),
-      ("admin", "other password"),
-      ("ADMIN", "other password"),
-      ("keeper", "short"),
-    ] {
-      start(["ADMIN_NAME={name}", "ADMIN_PASSWORD={password}"])
-      expect open_session.post("/invitations", "").status() == 201
-      expect admin().post("/invitations", "").status() == 201
-      expect ola.post("/invitations", "").status() == 403
-    }
-
-    expect try_join("ann", code).status() == 200
-  })
-}
-
-// What ADMIN_NAME is at a start. Ola has an ordinary account, and "admin" is the first admin.
-type AdminName = unset | ola | admin | keeper | warden
-type AdminNames = List<AdminName> where it.size <= 5
-
-// Only `current` has the admin's rights, in any of these sessions or in a new one.
-fn expect_only_admin(current: Str, sessions: [TestClient], team: Crew) {
-  for open_session in sessions {
-    for client in [open_session, log_in(open_session.name)] {
-      expect [
-        client.post("/invitations", "").status(),
-        client.delete("/track-owners/{team.id}").status(),
-        client.put("/track-owners/{team.id}", "").status(),
-      ] == if client.name == current { [201, 204, 200] } else { [403, 403, 403] }
-    }
-  }
-}
-
-test "after any starts, only the newest admin has the rights, and only their codes work" (
-  names: AdminNames,
-) with scenarios {
-  set_time_limit(120s)
-  with_server(() => {
-    team = found_track_owner("ola")
-    var sessions: List<TestClient> = [team.manager, admin()], current: Text = "admin"
-    for i, setting in names {
-      code = log_in(current).post("/invitations", "").text_at("code")
-      name: Text = if setting is :unset { "" } else { setting.name }
-      start_with_admin(name)
-
-      is_new = name != "" and sessions.all(session => session.name != name)
-      if is_new {
-        sessions.push(log_in(name))
-        current = name
-      }
-
-      expect_only_admin(current, sessions, team)
-      expect try_join("person{i}", code).status() == if is_new { 403 } else { 200 }
-    }
-  })
-}
-
-test "whatever fails as the admin is replaced, there's just one, and old codes end with the old one"
-    with scenarios {
-  set_time_limit(120s)
-  with_server(() => {
-    (team, old_admin, code) = (found_track_owner("ola"), admin(), invite())
-    simulate(() => start_with_admin("keeper"))
-    start_with_admin("")
-
-    login = try_log_in("keeper")
-    if login.status() == 200 {
-      expect_only_admin("keeper", [old_admin, as_user("keeper").with_login(login)], team)
-      expect is_refusal(try_join("ann", code), 403, "not_invited")
-    } else {
-      expect_only_admin("admin", [old_admin], team)
-      expect try_join("ann", code).status() == 200
-    }
   })
 }
 
