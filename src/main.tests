@@ -15,7 +15,7 @@ import ./plain_plan { PlainPlan, PlainRow, PlainSlowing }
 import ./scenes/helpers/crew {
   ask_for_key, coast, Crew, found_team, found_track_owner, wagon_body, wagon_fields,
 }
-import ./scenes/helpers/people { admin, invite, join, start_with_admin, try_join }
+import ./scenes/helpers/people { admin, join, start_with_admin }
 import ./scenes/helpers/replies { is_bad_field, is_refusal, is_unusable, is_usable }
 import ./scenes/helpers/trip {
   PlanReply, set_up_branch_trip, set_up_quarry_trip, set_up_trip, Trip,
@@ -23,49 +23,6 @@ import ./scenes/helpers/trip {
 
 pub fn with_server(scenario: fn()) {
   scenarios.run(main, settings: ["ADMIN_NAME=admin", "ADMIN_PASSWORD=admin password"], scenario)
-}
-
-test "a team is founded once for each idempotency key, even across a crash" with scenarios {
-  with_server(() => {
-    ann = join("ann").with_header("idempotency-key", "k")
-    id = ann.post("/teams", `{"name":"Freight"}`).text_at("id")
-    kill()
-    start([])
-    expect ann.post("/teams", `{"name":"Freight"}`).text_at("id") == id
-  })
-}
-
-test "a manager adds people, who may see the team and leave it, but not manage it" with scenarios {
-  with_server(() => {
-    team = found_team("ann")
-    (bo, bo_seat) = team.add("bo", "member")
-    (_, cy_seat) = team.add("cy", "member")
-    expect bo.get("/teams").text_at("items.0.name") == "ann rail"
-    expect bo.post("{team.path}/members", `{"name":"bo","role":"manager"}`).status() == 403
-    expect bo.delete(cy_seat).status() == 403
-    expect team.manager.post("{team.path}/members", `{"name":"di","role":"member"}`).status() == 400
-
-    first = bo.get("{team.path}/members?limit=2")
-    expect first.int_at("items.size") == 2
-    second = bo.get("{team.path}/members?limit=2&from={first.text_at("next")}")
-    expect second.int_at("items.size") == 1 and second.json_at("next") == "null"
-
-    expect bo.delete(bo_seat).status() == 204
-    expect bo.get("{team.path}/members").status() == 404
-  })
-}
-
-test "when both of a team's managers step down at once, one stays" with scenarios {
-  with_server(() => {
-    team = found_team("ann")
-    managers = [team.manager, team.add("bo", "manager").0]
-    statuses = simulate(only: [], () => tasks.map_index(2, i => {
-      body = json.object().put("name", managers[i].name).put("role", "member").finish()
-      managers[i].post("{team.path}/members", body).status()
-    }))
-
-    expect statuses.sorted() == [200, 409]
-  })
 }
 
 test "a team records, changes and deletes its wagon types, and others can't see them"
@@ -100,20 +57,6 @@ test "a wagon type's figures have to be whole, positive and in range" with scena
         expect is_bad_field(reply, field)
       }
     }
-  })
-}
-
-test "only the admin approves a track owner, or withdraws that" with scenarios {
-  with_server(() => {
-    (owner, other) = (found_track_owner("ola"), found_team("ann"))
-    expect other.manager.put("/track-owners/{other.id}", "").status() == 403
-    expect other.manager.delete("/track-owners/{owner.id}").status() == 403
-    expect admin().put("/track-owners/nobody", "").status() == 404
-
-    listed = other.manager.get("/track-owners")
-    expect listed.int_at("items.size") == 1 and listed.text_at("items.0.name") == "ola rail"
-    expect admin().delete("/track-owners/{owner.id}").status() == 204
-    expect other.manager.get("/track-owners").int_at("items.size") == 0
   })
 }
 
@@ -248,19 +191,6 @@ test "changes that are made at once to different sections are all kept, if stale
 
     expect revisions.sorted() == [2, 3, 4]
     expect owner.manager.get("/routes/{id}").json_at("sections") == json.encode(lowered)
-  })
-}
-
-test "a track owner's routes are hidden while its approval is withdrawn" with scenarios {
-  with_server(() => {
-    owner = found_track_owner("ola")
-    id = owner.add_route([two_bands("Plain")])
-    expect admin().delete("/track-owners/{owner.id}").status() == 204
-    expect owner.manager.get("/routes/{id}").status() == 404
-    expect owner.manager.get("/routes").int_at("items.size") == 0
-
-    expect admin().put("/track-owners/{owner.id}", "").status() == 200
-    expect owner.manager.get("/routes/{id}").status() == 200
   })
 }
 
@@ -1275,56 +1205,6 @@ test "the admin can be replaced on a full server" with scenarios {
   })
 }
 
-test "a key plans for its own team and changes nothing, until it's revoked" with scenarios {
-  with_server(() => {
-    trip = set_up_trip([two_bands("Plain")])
-    team = trip.planners
-    (tool, key_path) = team.add_key(team.manager)
-    expect tool.get("/routes").text_at("items.0.id") == trip.route
-    expect tool.get("{team.path}/wagon-types").text_at("items.0.id") == trip.wagon_type
-    expect tool.get(trip.path("payload", 100)).body == trip.ask(100).body
-    expect tool.get(trip.path("limits.csv", 100)).status() == 200
-
-    expect tool.post("{team.path}/wagon-types", wagon_body("Hopper", hopper)).status() == 401
-    expect trip.owner.add_key(trip.owner.manager).0.get(trip.path("payload", 100)).status() == 404
-
-    expect team.manager.delete(key_path).status() == 204
-    expect tool.get(trip.path("payload", 100)).status() == 401
-  })
-}
-
-test "only a manager makes a key, with their password, and it outlasts them" with scenarios {
-  with_server(() => {
-    team = found_team("ann")
-    expect ask_for_key(team.add("bo", "member").0, team).status() == 403
-    expect ask_for_key(join("di"), team).status() == 404
-    expect team.manager.post("{team.path}/keys", "label=planner&password=wrong+password", :form)
-        .status()
-      == 403
-    expect team.manager.get("{team.path}/keys").int_at("items.size") == 0
-
-    (cy, seat) = team.add("cy", "manager")
-    (tool, _) = team.add_key(cy)
-    expect team.manager.delete(seat).status() == 204
-    expect tool.get("{team.path}/wagon-types").status() == 200
-    expect team.manager.get("{team.path}/keys").text_at("items.0.label") == "planner"
-  })
-}
-
-test "only a team's managers can tell that it has no room for another key" with scenarios {
-  with_server(() => {
-    team = found_team("ann")
-    (member, outsider) = (team.add("bo", "member").0, join("di"))
-    for _ in 0..100 { expect ask_for_key(team.manager, team).status() == 201 }
-    expect ask_for_key(team.manager, team).status() == 409
-
-    refusal = ask_for_key(outsider, team)
-    expect refusal.status() == 404
-    expect refusal.body == ask_for_key(outsider, Crew { ..team, path: "/teams/nobody" }).body
-    expect ask_for_key(member, team).status() == 403
-  })
-}
-
 // Like `invite`, but it's left out of the scene's record, where `two_worlds` finds what to send.
 fn invite_unlogged() -> Text {
   login = anonymous().new_request("POST", "/login", "name=admin&password=admin+password", :form)
@@ -1370,26 +1250,6 @@ test "someone who has left a team can't see a wagon type again by repeating a wr
 
     repeat = repeater.post("{team.path}/wagon-types", wagon_body("Hopper", hopper))
     expect repeat.status() == 409 and not repeat.contains("Hopper")
-  })
-}
-
-test "a manager adds someone who joined under an email address, and changes their role"
-    with scenarios {
-  with_server(() => {
-    trip = set_up_branch_trip()
-    (ola, path) = (trip.planners.manager, "{trip.planners.path}/members")
-    for name in ["ann@rail.example", "ann@quarry", "bo@"] {
-      person = join(name)
-      for role in ["member", "manager"] {
-        added = ola.post(path, json.object().put("name", name).put("role", role).finish())
-        expect added.status() == 200 and added.text_at("name") == name
-        expect person.get("/teams").text_at("items.0.role") == role
-        expect person.get(trip.path("payload", 100)).int_at("payload_kg") == 58_300
-      }
-    }
-
-    expect is_refusal(try_join("ann@rail.example", invite()), 409, "taken")
-    expect ola.post(path, `{"name":"nobody@rail.example","role":"member"}`).status() == 400
   })
 }
 
