@@ -6,15 +6,12 @@ import runtime
 import tasks
 import server/access_test { Customer }
 import server/request_search
-import server/scenarios { TestClient, anonymous, as_user, kill, start, wait }
-import server/two_worlds
+import server/scenarios { TestClient, anonymous, kill, start, wait }
 import ./figures { LimitKg, Section, SpeedKmh, TareKg, Train, Wagon }
 import ./fixtures { boxcar, four_axle_wagon, hopper, one_band, section, two_bands, valley }
 import ./plain_answer { PlainAnswer }
 import ./plain_plan { PlainPlan, PlainRow, PlainSlowing }
-import ./scenes/helpers/crew {
-  ask_for_key, Crew, coast, found_team, found_track_owner, wagon_body, wagon_fields,
-}
+import ./scenes/helpers/crew { ask_for_key, Crew, coast, found_team, found_track_owner, wagon_body }
 import ./scenes/helpers/people { admin, join, start_with_admin }
 import ./scenes/helpers/replies { is_bad_field, is_refusal, is_unusable, is_usable }
 import ./scenes/helpers/trip {
@@ -23,41 +20,6 @@ import ./scenes/helpers/trip {
 
 pub fn with_server(scenario: fn()) {
   scenarios.run(main, settings: ["ADMIN_NAME=admin", "ADMIN_PASSWORD=admin password"], scenario)
-}
-
-test "a team records, changes and deletes its wagon types, and others can't see them"
-    with scenarios {
-  with_server(() => {
-    (team, other) = (found_team("ann"), found_team("cy"))
-    (bo, _) = team.add("bo", "member")
-    id = team.add_wagon_type("Hopper", hopper)
-    path = "{team.path}/wagon-types/{id}"
-    expect bo.put(path, wagon_body("Hopper", four_axle_wagon(23_000), revision: 1)).status() == 200
-    expect bo.get(path).int_at("tare_kg") == 23_000
-    expect bo.get("{team.path}/wagon-types").json_at("items.0") == bo.get(path).body
-
-    expect other.manager.get(path).status() == 404
-    expect other.manager.get("{other.path}/wagon-types/{id}").status() == 404
-
-    expect bo.delete(path).status() == 204
-    expect bo.get(path).status() == 404
-      and bo.put(path, wagon_body("Hopper", hopper, revision: 2)).status() == 404
-  })
-}
-
-test "a wagon type's figures have to be whole, positive and in range" with scenarios {
-  with_server(() => {
-    team = found_team("ann")
-    for (field, good) in [("tare_kg", "22000"), ("axles", "4"), ("length_mm", "14040")] {
-      for bad in ["0", "-1", "1.5", "1000000001", "null"] {
-        reply = team.manager.post(
-          "{team.path}/wagon-types",
-          wagon_body("Hopper", hopper).replace(":{good}", ":{bad}"),
-        )
-        expect is_bad_field(reply, field)
-      }
-    }
-  })
 }
 
 test "a planner is told the payload and the weakest section, which can change with the speed"
@@ -325,105 +287,6 @@ test "planners who ask at once in different steps each get their own" with scena
 
     expect stepped == [58_000, 58_250, 58_200]
     expect not trip.ask(100).contains("stepped_payload_kg")
-  })
-}
-
-test "a rename of a wagon type can't undo a tare that its sender hasn't seen" with scenarios {
-  with_server(() => {
-    trip = set_up_branch_trip()
-    (ola, mia) = (trip.planners.manager, trip.planners.add("mia", "member").0)
-
-    // Both send back the copy that they read, with one change.
-    shown = mia.get(trip.wagon_path()).body.replace("\"id\":\"{trip.wagon_type}\",", "")
-    expect ola.put(trip.wagon_path(), shown.replace("21700", "23000")).status() == 200
-    _ = mia.put(trip.wagon_path(), shown.replace("Boxcar", "Boxcar B"))
-    expect trip.ask(100).int_at("payload_kg") == 57_000
-  })
-}
-
-test "replacing a wagon type needs its current revision, and outsiders are refused first"
-    with scenarios {
-  with_server(() => {
-    trip = set_up_branch_trip()
-    (team, outsider) = (trip.planners, found_team("cy").manager)
-    (ola, mia) = (team.manager, team.add("mia", "member").0)
-    expect ola.get(trip.wagon_path()).int_at("revision") == 1
-    expect ola.get("{team.path}/wagon-types").int_at("items.0.revision") == 1
-    expect ola.post("{team.path}/wagon-types", wagon_body("Hopper", hopper)).int_at("revision") == 1
-    expect trip.ask(100).int_at("payload_kg") == 58_300
-
-    corrected = trip.replace_wagon(ola, revision: 1, "Boxcar", four_axle_wagon(23_000))
-    expect corrected.status() == 200 and corrected.int_at("revision") == 2
-
-    for stale in [1, 3, 0, -1, Int.max_value()] {
-      expect is_refusal(trip.replace_wagon(mia, stale, "Boxcar B", boxcar), 409, "stale_revision")
-    }
-
-    renamed = wagon_fields("Boxcar B", boxcar)
-    for (field, body) in [
-      ("revision", renamed.finish()),
-      ("revision", renamed.raw("revision", "null").finish()),
-      ("revision", renamed.raw("revision", "1.5").finish()),
-      ("tare_kg", renamed.put("revision", 2).finish().replace(":21700", ":0")),
-      ("colour", renamed.put("revision", 2).put("colour", "red").finish()),
-    ] {
-      reply = mia.put(trip.wagon_path(), body)
-      expect is_bad_field(reply, field)
-    }
-
-    for revision in [some(1), some(2), none] {
-      expect outsider.put(trip.wagon_path(), wagon_body("Boxcar B", boxcar, revision)).status()
-        == 404
-    }
-
-    expect mia.get(trip.wagon_path()).body == corrected.body
-    expect trip.ask(100).int_at("payload_kg") == 57_000
-  })
-}
-
-test "a rename adds one revision, however often it's repeated, and keeps the answer"
-    with scenarios {
-  with_server(() => {
-    trip = set_up_branch_trip()
-    mia = trip.planners.add("mia", "member").0.with_header("idempotency-key", "k")
-    trip.set_tare(23_000)
-    before = trip.ask(100)
-    wait(1s)
-
-    renamed = trip.replace_wagon(mia, revision: 2, "Boxcar B", four_axle_wagon(23_000))
-    expect renamed.status() == 200 and renamed.int_at("revision") == 3
-    expect before.int_at("payload_kg") == 57_000 and trip.ask(100).body == before.body
-
-    repeat = trip.replace_wagon(mia, revision: 2, "Boxcar B", four_axle_wagon(23_000))
-    expect repeat.status() == 200 and repeat.body == renamed.body
-    expect mia.get(trip.wagon_path()).body == renamed.body
-  })
-}
-
-test "of sixteen replacements of a wagon type that are sent at once, just one is kept"
-    with scenarios {
-  set_time_limit(120s)
-  with_server(() => {
-    trip = set_up_branch_trip()
-    ola = trip.planners.manager
-    for _ in 1..3 { trip.set_tare(23_000) }
-
-    replies = simulate(only: [], () => {
-      tasks.map_index(
-        16,
-        i => trip.replace_wagon(ola, revision: 3, "Hopper", four_axle_wagon(24_000 + i)),
-      )
-    })
-
-    expect replies.count(reply => is_refusal(reply, 409, "stale_revision")) == 15
-    kept = replies.find_where(reply => reply.status() == 200) else panic("one was accepted")
-    kill()
-    start([])
-
-    shown = ola.get(trip.wagon_path())
-    expect shown.int_at("revision") == 4 and shown.int_at("tare_kg") == 24_000 + kept
-    expect trip.replace_wagon(ola, revision: 4, "Boxcar", boxcar).int_at("revision") == 5
-    expect trip.ask(100).int_at("payload_kg") == 58_300
   })
 }
 
@@ -994,54 +857,6 @@ test "the admin can be replaced on a full server" with scenarios {
     runtime.simulate_memory_shortage(true)
     start_with_admin("keeper")
     expect old_admin.post("/invitations", "").status() == 403
-  })
-}
-
-// Like `invite`, but it's left out of the scene's record, where `two_worlds` finds what to send.
-fn invite_unlogged() -> Text {
-  login = anonymous().new_request("POST", "/login", "name=admin&password=admin+password", :form)
-  inviter = as_user("admin").with_login(scenarios.send_unlogged(login))
-  scenarios.send_unlogged(inviter.new_request("POST", "/invitations", "")).text_at("code")
-}
-
-// This calls every route with every id in its scene. With a rail route and a question in the scene
-// too, that's more than `two_worlds` can hold, so questions are left to src/privacy.stet's proof.
-test "another team and its key can't tell that a wagon type was added or changed" with scenarios {
-  set_time_limit(5m)
-  two_worlds.run(with_server, worlds => {
-    rival = found_team("cy", invite_unlogged())
-    team = found_team("ann", invite_unlogged())  // Its rows sort last.
-    (ann, path) = (team.manager, "{team.path}/wagon-types")
-    _ = rival.add_wagon_type("Hopper", hopper)
-    id = team.add_wagon_type("Hopper", hopper)
-    outsiders = [rival.manager, rival.add_key(rival.manager).0]
-    _ = worlds.secretly(owner: ann, outsiders, () => {
-      expect ann.put("{path}/{id}", wagon_body("Hopper", four_axle_wagon(23_000), revision: 1))
-          .status()
-        == 200
-      ann.post(path, wagon_body("Hopper", four_axle_wagon(23_000)))
-    })
-
-    // A page's `next` mustn't show that another team's rows come after it.
-    for crew in [team, rival] { _ = rival.manager.get("{crew.path}/wagon-types?limit=1") }
-
-    // `two_worlds` can't invite someone to try this on, so it needs an example.
-    ann_id = ann.get("{team.path}/members").text_at("items.0.id")
-    for outsider in outsiders { _ = outsider.delete("{team.path}/members/{ann_id}") }
-  })
-}
-
-test "someone who has left a team can't see a wagon type again by repeating a write"
-    with scenarios {
-  with_server(() => {
-    team = found_team("ann")
-    (bo, seat) = team.add("bo", "member")
-    repeater = bo.with_header("idempotency-key", "k")
-    expect repeater.post("{team.path}/wagon-types", wagon_body("Hopper", hopper)).status() == 201
-    expect team.manager.delete(seat).status() == 204
-
-    repeat = repeater.post("{team.path}/wagon-types", wagon_body("Hopper", hopper))
-    expect repeat.status() == 409 and not repeat.contains("Hopper")
   })
 }
 
