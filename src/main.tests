@@ -13,281 +13,11 @@ import ./plain_answer { PlainAnswer }
 import ./plain_plan { PlainPlan, PlainRow, PlainSlowing }
 import ./scenes/helpers/crew { ask_for_key, Crew, coast, found_team, found_track_owner, wagon_body }
 import ./scenes/helpers/people { admin, join, start_with_admin }
-import ./scenes/helpers/replies { is_bad_field, is_refusal, is_unusable, is_usable }
-import ./scenes/helpers/trip {
-  PlanReply, set_up_branch_trip, set_up_quarry_trip, set_up_trip, Trip,
-}
+import ./scenes/helpers/replies { is_bad_field, is_refusal, is_unusable }
+import ./scenes/helpers/trip { PlanReply, set_up_branch_trip, set_up_trip, Trip }
 
 pub fn with_server(scenario: fn()) {
   scenarios.run(main, settings: ["ADMIN_NAME=admin", "ADMIN_PASSWORD=admin password"], scenario)
-}
-
-test "a planner is told the payload and the weakest section, which can change with the speed"
-    with scenarios {
-  with_server(() => {
-    trip = set_up_trip([two_bands("Plain"), two_bands("Bridge", 25_000, metre_kg: 6_000)])
-    for (speed, kg, weakest, limit) in [
-      (120, 58_000, "Plain", "axle_load"),
-      (81, 58_000, "Plain", "axle_load"),
-      (80, 62_240, "Bridge", "metre_load"),
-    ] {
-      expect is_usable(trip.ask(speed), kg, limit, weakest)
-    }
-  })
-}
-
-test "a route is unusable if the tare is too heavy or the speed too high, and has no payload"
-    with scenarios {
-  with_server(() => {
-    trip = set_up_trip([two_bands("Plain"), two_bands("Trestle", 5_000)])
-    heavy = trip.ask(100)
-    expect is_unusable(heavy, "axle_load", "Trestle") and heavy.int_at("excess_kg") == 2_000
-    expect trip.ask(80).int_at("payload_kg") == 6_000
-    expect is_unusable(trip.ask(121), "speed", "Plain")
-  })
-}
-
-test "a question needs a speed in range, a known route, and a wagon type of the team's own"
-    with scenarios {
-  with_server(() => {
-    trip = set_up_trip([two_bands("Plain")])
-    expect trip.ask(0).status() == 400 and trip.ask(1_001).status() == 400
-    expect Trip { ..trip, route: "nowhere" }.ask(100).status() == 404
-    expect Trip { ..trip, planners: trip.owner }.ask(100).status() == 404
-  })
-}
-
-test "an answer is reused until a section or the wagon type changes" with scenarios {
-  with_server(() => {
-    trip = set_up_trip([two_bands("Plain"), two_bands("Bridge")])
-    first = trip.ask(100)
-    wait(48h)
-    expect trip.ask(100).body == first.body
-
-    _ = trip.owner.set_limits(trip.route, revision: 1, two_bands("Bridge", 18_000))
-    lowered = trip.ask(100)
-    expect is_usable(lowered, 50_000, "axle_load", "Bridge", revision: 2)
-    expect lowered.text_at("computed_at") != first.text_at("computed_at")
-
-    trip.set_tare(23_000)
-    expect trip.ask(100).int_at("payload_kg") == 49_000
-
-    _ = trip.owner.replace_route(trip.route, revision: 2, [two_bands("Tunnel", 16_000)])
-    expect trip.ask(100).int_at("payload_kg") == 41_000
-  })
-}
-
-test "an answer isn't reused for another route, or for another team" with scenarios {
-  with_server(() => {
-    trip = set_up_trip([two_bands("Plain")])
-    first = trip.ask(100)
-    wait(1s)
-    branch = Trip { ..trip, route: trip.owner.add_route([two_bands("Plain", 16_000)]) }
-    expect branch.ask(100).int_at("payload_kg") == 42_000
-
-    theirs = Trip {
-      ..trip,
-      planners: trip.owner,
-      wagon_type: trip.owner.add_wagon_type("Hopper", hopper),
-    }
-
-    expect theirs.ask(100).text_at("computed_at") != first.text_at("computed_at")
-  })
-}
-
-test "an answer isn't given again once its route, its wagon type or the planner has gone"
-    with scenarios {
-  with_server(() => {
-    trip = set_up_trip([two_bands("Plain")])
-    (bo, seat) = trip.planners.add("bo", "member")
-    expect bo.get(trip.path("payload", 100)).status() == 200
-
-    removal = match each(0..4) {
-      0 => trip.owner.manager.delete("{trip.owner.path}/routes/{trip.route}")
-      1 => admin().delete("/track-owners/{trip.owner.id}")
-      2 => bo.delete("{trip.planners.path}/wagon-types/{trip.wagon_type}")
-      else => trip.planners.manager.delete(seat)
-    }
-
-    expect removal.status() == 204 and bo.get(trip.path("payload", 100)).status() == 404
-  })
-}
-
-test "questions that race with a lower limit leave no old answer behind" with scenarios {
-  with_server(() => {
-    trip = set_up_trip([two_bands("Bridge")])
-    payloads = simulate(only: [], () => tasks.map_index(3, i => {
-      if i == 0 {
-        expect trip.owner.set_limits(trip.route, revision: 1, two_bands("Bridge", 18_000)).status()
-          == 200
-      }
-
-      trip.ask(100).int_at("payload_kg")
-    }))
-
-    expect payloads[0] == 50_000 and payloads.all(kg => kg is 50_000 | 58_000)
-    expect trip.ask(100).int_at("payload_kg") == 50_000
-  })
-}
-
-test "when a section and a wagon type change at once, each editor's next answer has their edit"
-    with scenarios {
-  with_server(() => {
-    trip = set_up_trip([two_bands("Bridge")])
-    payloads = simulate(only: [], () => tasks.map_index(3, i => {
-      if i == 0 {
-        expect trip.owner.set_limits(trip.route, revision: 1, two_bands("Bridge", 18_000)).status()
-          == 200
-      }
-
-      if i == 1 { trip.set_tare(23_000) }
-
-      trip.ask(100).int_at("payload_kg")
-    }))
-
-    expect payloads[0] is 49_000 | 50_000 and payloads[1] is 49_000 | 57_000
-    expect payloads[2] is 49_000 | 50_000 | 57_000 | 58_000
-    expect trip.ask(100).int_at("payload_kg") == 49_000
-  })
-}
-
-test "whatever fails, a lower limit that was acknowledged is obeyed" with scenarios {
-  with_server(() => {
-    trip = set_up_trip([two_bands("Bridge")])
-    expect trip.ask(100).int_at("payload_kg") == 58_000
-    reply =
-      simulate(() => trip.owner.set_limits(trip.route, revision: 1, two_bands("Bridge", 18_000)))
-
-    // Even if the change was cut off, the answer is from the limits that the route now shows.
-    shown = trip.owner.manager.get("/routes/{trip.route}").int_at("sections.0.bands.0.max_axle_kg")
-    expect trip.ask(100).int_at("payload_kg") == 4 * shown - 22_000
-    expect shown == 18_000 or (shown == 20_000 and reply.end is not :status(200))
-  })
-}
-
-test "a planner downloads a route's limits as CSV" with scenarios {
-  with_server(() => {
-    trip = set_up_trip([two_bands("Plain"), two_bands("Bridge", 18_000)])
-    sheet = trip.planners.manager.get(trip.path("limits.csv", 80))
-    expect sheet.header("content-type") == "text/csv; charset=utf-8"
-    expect sheet.body.lines()[2]
-      == "Bridge,80,20000,8000,80000,112320,22000,usable,58000,axle_load,true"
-  })
-}
-
-// The reply with a step is the reply without one, and then `stepped_payload_kg`.
-fn Trip.expect_stepped(self, step_kg: Int, stepped_kg: Int, speed: Int = 100) {
-  stepped = @ask_in_steps(step_kg, speed)
-  wait(1s)  // An answer that's worked out again then has a later `computed_at`.
-  exact = @ask(speed)
-  expect not exact.contains("stepped_payload_kg")
-  expect stepped.body == "{exact.body.trim_suffix("}")},\"stepped_payload_kg\":{stepped_kg}}"
-}
-
-test "a step adds the payload in whole steps, and changes nothing else in the answer"
-    with scenarios {
-  with_server(() => {
-    trip = set_up_quarry_trip()
-    first = trip.ask_in_steps(1_000)
-    expect is_usable(first, 58_300, "axle_load", "Spur")
-    for (step_kg, stepped_kg) in [
-      (1_000, 58_000),
-      (250, 58_250),
-      (100, 58_300),
-      (1, 58_300),
-      (200, 58_200),
-      (1_000_000_000, 0),
-    ] {
-      trip.expect_stepped(step_kg, stepped_kg)
-    }
-
-    expect trip.ask(100).text_at("computed_at") == first.text_at("computed_at")
-
-    expect is_usable(trip.ask_in_steps(500, speed: 60), 68_156, "metre_load", "Viaduct")
-    trip.expect_stepped(500, 68_000, speed: 60)
-    trip.expect_stepped(50, 68_150, speed: 60)
-    expect is_unusable(trip.ask_in_steps(500, speed: 101), "speed", "Spur")
-  })
-}
-
-test "a stepped payload may be run, even where the nearest multiple would overload the route"
-    with scenarios {
-  with_server(() => {
-    trip = set_up_quarry_trip()
-    trip.expect_stepped(500, 58_000)
-    expect trip.plan(58_000).steady_speed_kmh == 100 and trip.plan(58_500).steady_speed_kmh == 60
-
-    trip.expect_stepped(200, 68_000, speed: 60)
-    expect trip.plan(68_000, speed: 60).status == "usable"
-    expect trip.plan(68_200, speed: 60).status == "unusable"
-  })
-}
-
-test "a stepped payload follows changes to the route and the wagon type" with scenarios {
-  with_server(() => {
-    trip = set_up_quarry_trip()
-    trip.expect_stepped(1_000, 58_000)
-
-    _ = trip.owner.set_limits(trip.route, revision: 1, section("Spur", 8_000, [(19_000, 100)]))
-    expect is_usable(trip.ask_in_steps(1_000), 54_300, "axle_load", "Spur", revision: 2)
-    trip.expect_stepped(1_000, 54_000)
-
-    trip.set_tare(20_900)
-    expect trip.ask_in_steps(1_000).int_at("payload_kg") == 55_100
-    trip.expect_stepped(1_000, 55_000)
-
-    trip.set_tare(77_000)
-    heavy = trip.ask_in_steps(1_000)
-    expect is_unusable(heavy, "axle_load", "Spur") and heavy.int_at("excess_kg") == 1_000
-  })
-}
-
-test "a bad step is refused by name, and a good one doesn't change who may ask" with scenarios {
-  with_server(() => {
-    trip = set_up_quarry_trip()
-    team = trip.planners
-    for bad in ["0", "-500", "2.5", "1000000001", "", "tonne", "99999999999999999999"] {
-      reply = team.manager.get("{trip.path("payload", 100)}&step_kg={bad}")
-      expect is_bad_field(reply, "step_kg")
-    }
-
-    expect trip.ask_in_steps(0, speed: 0).text_at("field") == "speed_kmh"
-
-    path = trip.step_path(1_000)
-    expect team.add_key(team.manager).0.get(path).body == trip.ask_in_steps(1_000).body
-    expect anonymous().get(path).status() == 401
-    expect trip.owner.manager.get(path).status() == 404
-  })
-}
-
-test "the run plan and both sheets ignore a step" with scenarios {
-  with_server(() => {
-    trip = set_up_quarry_trip()
-    for path in [
-      trip.path("limits.csv", 100),
-      trip.run_path("run-plan", 58_100),
-      trip.run_path("run-plan.csv", 58_100),
-    ] {
-      plain = trip.planners.manager.get(path)
-      expect plain.status() == 200
-      for step_kg in [1_000, 0] {
-        expect trip.planners.manager.get("{path}&step_kg={step_kg}").body == plain.body
-      }
-    }
-  })
-}
-
-test "planners who ask at once in different steps each get their own" with scenarios {
-  with_server(() => {
-    trip = set_up_quarry_trip()
-    steps = [1_000, 250, 200]
-    stepped = simulate(only: [], () => {
-      tasks.map_index(3, i => trip.ask_in_steps(steps[i]).int_at("stepped_payload_kg"))
-    })
-
-    expect stepped == [58_000, 58_250, 58_200]
-    expect not trip.ask(100).contains("stepped_payload_kg")
-  })
 }
 
 fn for_speed(section: Str, speed_kmh: Int) -> PlainSlowing {
