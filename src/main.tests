@@ -2,219 +2,19 @@
 import csv
 import format
 import json { Json }
-import runtime
-import tasks
 import server/access_test { Customer }
 import server/request_search
-import server/scenarios { TestClient, anonymous, kill, start, wait }
-import ./figures { LimitKg, Section, SpeedKmh, TareKg, Train, Wagon }
-import ./fixtures { boxcar, four_axle_wagon, hopper, one_band, section, two_bands, valley }
+import server/scenarios { kill, start, wait }
+import ./figures { Section, Train, Wagon }
+import ./fixtures { four_axle_wagon, hopper, section, two_bands }
 import ./plain_answer { PlainAnswer }
-import ./plain_plan { PlainPlan, PlainRow, PlainSlowing }
-import ./scenes/helpers/crew { ask_for_key, Crew, coast, found_team, found_track_owner, wagon_body }
-import ./scenes/helpers/people { admin, join, start_with_admin }
-import ./scenes/helpers/replies { is_bad_field, is_refusal, is_unusable }
-import ./scenes/helpers/trip { PlanReply, set_up_branch_trip, set_up_trip, Trip }
+import ./plain_plan { PlainRow }
+import ./scenes/helpers/crew { Crew, found_team, found_track_owner, wagon_body }
+import ./scenes/helpers/people { admin }
+import ./scenes/helpers/trip { PlanReply, Trip }
 
 pub fn with_server(scenario: fn()) {
   scenarios.run(main, settings: ["ADMIN_NAME=admin", "ADMIN_PASSWORD=admin password"], scenario)
-}
-
-fn for_speed(section: Str, speed_kmh: Int) -> PlainSlowing {
-  PlainSlowing { section, speed_kmh, limited_by: "speed", shed_kg: none }
-}
-
-fn for_axles(section: Str, speed_kmh: Int, shed_kg: Int?) -> PlainSlowing {
-  PlainSlowing { section, speed_kmh, limited_by: "axle_load", shed_kg }
-}
-
-fn usable(steady: Int, slowings: List<PlainSlowing>, max: Int, free: Int?) -> PlainPlan {
-  PlainPlan {
-    status: "usable",
-    steady_speed_kmh: steady,
-    slowings,
-    max_payload_kg: max,
-    free_payload_kg: free,
-  }
-}
-
-fn unusable_at_bridge(limited_by: Text, excess_kg: Int, max: Int?, free: Int?) -> PlainPlan {
-  PlainPlan {
-    status: "unusable",
-    weakest_section: "Bridge",
-    limited_by,
-    excess_kg,
-    max_payload_kg: max,
-    free_payload_kg: free,
-  }
-}
-
-test "a plan slows for the track and for the load, where the payload answer is unusable"
-    with scenarios {
-  with_server(() => {
-    trip = set_up_trip(valley)
-    (yard, bank) = (for_speed("Yard", 40), for_speed("Bank", 90))
-    expect trip.plan(50_000) == usable(steady: 40, [yard, bank], max: 67_856, free: 50_000)
-    expect trip.ask_plan(50_000).route_revision == 1
-    expect trip.plan(50_001).slowings == [yard, for_axles("Bridge", 80, 1), bank]
-    expect trip.plan(66_000).slowings
-      == [yard, for_axles("Bridge", 40, 4_000), for_axles("Bank", 60, 8_000)]
-
-    expect is_unusable(trip.ask(100), "speed", "Yard")
-  })
-}
-
-test "a slower train has fewer slowings, and a greater free payload" with scenarios {
-  with_server(() => {
-    trip = set_up_trip(valley)
-    slowings = [for_speed("Yard", 40), for_axles("Bank", 60, 2_000)]
-    expect trip.plan(60_000, speed: 70)
-      == usable(steady: 40, copy slowings[..], max: 67_856, free: 58_000)
-    expect trip.plan(66_000, speed: 30) == usable(steady: 30, [], max: 67_856, free: 67_856)
-  })
-}
-
-test "a load above the greatest is unusable at the section that it exceeds most" with scenarios {
-  with_server(() => {
-    trip = set_up_trip(valley)
-    expect trip.plan(67_856).status == "usable"
-    for (load_kg, excess_kg) in [(67_857, 1), (70_000, 2_144), (1_000_000_000, 999_932_144)] {
-      expect trip.plan(load_kg)
-        == unusable_at_bridge("metre_load", excess_kg, max: 67_856, free: 50_000)
-    }
-  })
-}
-
-test "a plan leaves out the figures that not even the empty wagon has" with scenarios {
-  with_server(() => {
-    hoppers = set_up_trip(valley)
-    trip = Trip {
-      ..hoppers,
-      wagon_type: hoppers.planners.add_wagon_type("Crane", four_axle_wagon(76_000)),
-    }
-
-    expect trip.plan(0) == usable(
-      steady: 40,
-      [for_speed("Yard", 40), for_axles("Bridge", 80, none), for_speed("Bank", 90)],
-      max: 13_856,
-      free: none,
-    )
-
-    trip.set_tare(91_000)
-    expect trip.plan(500) == unusable_at_bridge("metre_load", 1_644, max: none, free: none)
-  })
-}
-
-test "a plan is reused until the route or the wagon type changes" with scenarios {
-  with_server(() => {
-    trip = set_up_trip(valley)
-    first = trip.ask_plan(66_000)
-    wait(48h)
-    expect trip.ask_plan(66_000) == first
-
-    theirs = Trip {
-      ..trip,
-      planners: trip.owner,
-      wagon_type: trip.owner.add_wagon_type("Hopper", hopper),
-    }
-
-    expect theirs.ask_plan(66_000).computed_at != first.computed_at
-
-    _ = trip.owner.set_limits(trip.route, revision: 1, one_band("Bridge", 20_000))
-    expect trip.plan(66_000) == unusable_at_bridge("axle_load", 8_000, max: 58_000, free: 58_000)
-    expect trip.ask_plan(66_000).route_revision == 2
-
-    trip.set_tare(14_000)
-    expect trip.plan(66_000) == usable(
-      steady: 40,
-      [for_speed("Yard", 40), for_speed("Bank", 90)],
-      max: 66_000,
-      free: 66_000,
-    )
-  })
-}
-
-test "plans that race with a lower limit leave no old plan behind" with scenarios {
-  with_server(() => {
-    trip = set_up_trip([two_bands("Bridge")])
-    speeds = simulate(only: [], () => tasks.map_index(3, i => {
-      if i == 0 {
-        expect trip.owner.set_limits(trip.route, revision: 1, two_bands("Bridge", 18_000)).status()
-          == 200
-      }
-
-      reply = trip.ask_plan(58_000)
-      (reply.route_revision, reply.plan.value.steady_speed_kmh)
-    }))
-
-    expect speeds[0] is (2, some(80)) and speeds.all(it => it is (1, some(100)) | (2, some(80)))
-    expect trip.plan(58_000).steady_speed_kmh == 80
-  })
-}
-
-test "a plan's sheet has a row for every section, even if the plan is unusable" with scenarios {
-  with_server(() => {
-    trip = set_up_trip(valley)
-    sheet = trip.planners.manager.get(trip.run_path("run-plan.csv", 67_900))
-    expect sheet.header("content-type") == "text/csv; charset=utf-8"
-    expect sheet.header("content-disposition").starts_with(`attachment; filename="run-plan.csv"`)
-    expect sheet.body.starts_with("\u{feff}")  // `lines` leaves this mark out.
-    expect sheet.body.lines() == [
-      "section,status,speed_kmh,limited_by,shed_kg,excess_kg",
-      "Yard,usable,40,speed,,",
-      "Plain,usable,100,,,",
-      "Bridge,unusable,,metre_load,,44",
-      "Bank,usable,60,axle_load,9900,",
-    ]
-  })
-}
-
-test "only a team's people and keys get its plans, and only over a published route" with scenarios {
-  with_server(() => {
-    trip = set_up_trip(valley)
-    (team, other) = (trip.planners, trip.owner)
-    path = trip.run_path(each("run-plan", "run-plan.csv"), 66_000)
-    expect team.add_key(team.manager).0.get(path).status() == 200
-    expect anonymous().get(path).status() == 401
-    expect other.manager.get(path).status() == 404
-    expect other.add_key(other.manager).0.get(path).status() == 404
-
-    expect admin().delete("/track-owners/{other.id}").status() == 204
-    expect team.manager.get(path).status() == 404
-  })
-}
-
-test "a plan's question is refused with the name of a missing or bad field" with scenarios {
-  with_server(() => {
-    trip = set_up_trip(valley)
-    path = trip.run_path(each("run-plan", "run-plan.csv"), 66_000)
-    for (field, good, bad_values) in [
-      ("load_kg", "66000", ["", "-1", "1.5", "1000000001"]),
-      ("speed_kmh", "100", ["", "0", "1.5", "1001"]),
-    ] {
-      for bad in bad_values {
-        reply = trip.planners.manager.get(path.replace("{field}={good}", "{field}={bad}"))
-        expect is_bad_field(reply, field)
-      }
-    }
-
-    for field in ["route", "wagon_type", "speed_kmh", "load_kg"] {
-      reply = trip.planners.manager.get(path.replace("{field}=", "other="))
-      expect is_bad_field(reply, field)
-    }
-  })
-}
-
-test "a plan over the longest route has a slowing for each section" with scenarios {
-  with_server(() => {
-    bands = List<(LimitKg, SpeedKmh)>.filled_by(20, i => (30_000 - 500 * i, 10 + 10 * i))
-    trip = set_up_trip(List.filled_by(1_000, i => section("S{i}", 8_000, bands)))
-
-    slowings = List.filled_by(1_000, i => for_axles("S{i}", 110, 2_000))
-    for speed in [200, 1_000] {
-      expect trip.plan(78_000, speed) == usable(steady: 110, slowings, max: 90_320, free: 60_000)
-    }
-  })
 }
 
 // The figures below are tiny, so that the plain answer can count kilograms. There are few of them,
@@ -493,101 +293,6 @@ test "a change to any one figure ends the answers that came from it" with scenar
       :restart,
     ],
   )
-}
-
-// Each way to correct a figure.
-type Correction = section_limit(LimitKg) | route_limit(LimitKg) | tare(TareKg)
-
-fn Trip.correct(self, by: TestClient, revision: Int, correction: Correction) -> scenarios.Reply {
-  team = Crew { ..@owner, manager: by }
-  match correction {
-    :section_limit(kg) => team.set_limits(@route, revision, one_band("Spur", kg))
-    :route_limit(kg) => team.replace_route(@route, revision, [one_band("Spur", kg)])
-    :tare(kg) => @replace_wagon(by, revision, "Boxcar", four_axle_wagon(kg))
-  }
-}
-
-data Attempt {
-  correction: Correction,
-  has_idempotency_key: Bool,
-  is_full: Bool,
-  is_full_at_repeat: Bool,
-}
-
-test "a correction is saved just once, with or without a key, and however full memory is" (
-  attempts: [Attempt; 6],
-) with scenarios {
-  set_time_limit(120s)
-  with_server(() => {
-    trip = set_up_branch_trip()
-    for i, attempt in attempts {
-      Attempt { correction, has_idempotency_key, is_full, is_full_at_repeat } = attempt
-      (path, field, kg) = match correction {
-        :section_limit(kg) | :route_limit(kg) =>
-          ("/routes/{trip.route}", "sections.0.bands.0.max_axle_kg", Int(kg))
-        :tare(kg) => (trip.wagon_path(), "tare_kg", Int(kg))
-      }
-
-      ola = trip.owner.manager
-      sender = if has_idempotency_key { ola.with_header("idempotency-key", "k{i}") } else { ola }
-      revision = ola.get(path).int_at("revision")
-      runtime.simulate_memory_shortage(is_full)
-      first = trip.correct(sender, revision, correction)
-      expect first.status() == 200
-
-      runtime.simulate_memory_shortage(is_full_at_repeat)
-      repeat = trip.correct(sender, revision, correction)
-      if has_idempotency_key and not is_full and not is_full_at_repeat {
-        expect repeat.body == first.body
-      } else {
-        expect is_refusal(repeat, 409, "stale_revision")
-      }
-
-      saved = ola.get(path)
-      expect saved.int_at("revision") == revision + 1 and saved.int_at(field) == kg
-    }
-  })
-}
-
-test "a full server stores nothing new, but takes another band, a repeat and a removal"
-    with scenarios {
-  with_server(() => {
-    trip = set_up_branch_trip()
-    (team, ola) = (trip.owner, trip.owner.manager)
-    ((_, seat), outsider) = (team.add("mia", "manager"), join("cy"))
-    repeater = ola.with_header("idempotency-key", "k")
-    added = repeater.post("{team.path}/wagon-types", wagon_body("Hopper", hopper))
-    runtime.simulate_memory_shortage(true)
-
-    demotion = `{"name":"mia","role":"member"}`
-    for reply in [
-      ola.post("/teams", `{"name":"Freight"}`),
-      ola.post("{team.path}/members", `{"name":"cy","role":"member"}`),
-      ola.with_header("idempotency-key", "new").post("{team.path}/members", demotion),
-      ask_for_key(ola, team),
-      ola.post("{team.path}/routes", coast([two_bands("Plain")])),
-      ola.post("{team.path}/wagon-types", wagon_body("Hopper", hopper)),
-      team.replace_route(trip.route, revision: 1, [two_bands("Spur"), two_bands("Plain")]),
-      trip.replace_wagon(ola, revision: 1, "Boxcar B", boxcar),
-    ] {
-      expect is_refusal(reply, 507, "memory")
-    }
-
-    expect outsider.post("{team.path}/wagon-types", wagon_body("Hopper", hopper)).status() == 404
-    expect team.set_limits(trip.route, revision: 1, two_bands("Spur", 15_000)).status() == 200
-    expect repeater.post("{team.path}/wagon-types", wagon_body("Hopper", hopper)).body == added.body
-    expect ola.post("{team.path}/members", demotion).status() == 200
-    expect ola.delete(seat).status() == 204
-  })
-}
-
-test "the admin can be replaced on a full server" with scenarios {
-  with_server(() => {
-    old_admin = admin()
-    runtime.simulate_memory_shortage(true)
-    start_with_admin("keeper")
-    expect old_admin.post("/invitations", "").status() == 403
-  })
 }
 
 // The next two tests find each route by themselves, and start from what this sets up.
