@@ -71,7 +71,8 @@ pub fn reads_reveal_nothing(
   if belongs_to(state, accounts, caller, hidden.team) { return proof_only(true) }
 
   // A proof can't tell that two walks find the same rows, so for a list, this only covers refusals.
-  // `wagon_types.page` has a claim about its items, and src/main.tests compares whole pages.
+  // `wagon_types.page` has a claim about its items, and src/scenes/privacy.tests compares whole
+  // pages.
   if request is :list(_) and belongs_to(state, accounts, caller, team) { return proof_only(true) }
 
   before = request.outcome(state, accounts, caller, team)
