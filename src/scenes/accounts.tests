@@ -2,8 +2,9 @@
 import tasks
 import server/scenarios { anonymous, as_user, kill, start }
 import /src/main { with_server }
-import ./helpers/people { can_log_in, invite, try_join }
-import ./helpers/replies { is_refusal }
+import ./helpers/people { can_log_in, invite, log_in, try_join }
+import ./helpers/replies { is_refusal, is_usable }
+import ./helpers/trip { set_up_branch_trip }
 
 with scenarios
 
@@ -75,5 +76,20 @@ test "whatever fails during a join, its code is used up if and only if it made t
     has_account = can_log_in("ann")
     expect has_account or reply.end is not :status(200)
     expect try_join("bob", code).status() == if has_account { 403 } else { 200 }
+  })
+}
+
+test "logging out ends that session and no other, even after a restart" {
+  with_server(() => {
+    trip = set_up_branch_trip()
+    _ = trip.planners.add("mia", "member")
+    (first, second) = (log_in("mia"), log_in("mia"))
+    expect first.post("/logout", "").status() == 204
+
+    for restarts in [false, true] {
+      if restarts { start([]) }
+      expect first.get(trip.path("payload", 100)).status() == 401
+      expect is_usable(second.get(trip.path("payload", 100)), 58_300, "axle_load", "Spur")
+    }
   })
 }

@@ -113,3 +113,22 @@ test "whatever fails as the admin is replaced, there's just one, and old codes e
     }
   })
 }
+
+test "an earlier admin still manages their team, and may leave once it has another manager" {
+  with_server(() => {
+    start_with_admin("keeper")
+    keeper = log_in("keeper")
+    _ = join("mia", keeper.post("/invitations", "").text_at("code"))
+    members = "/teams/{keeper.post("/teams", `{"name":"Depot"}`).text_at("id")}/members"
+    seat = "{members}/{keeper.get(members).text_at("items.0.id")}"
+
+    start_with_admin("warden")
+    expect keeper.post("/invitations", "").status() == 403
+    expect keeper.post(members, `{"name":"mia","role":"member"}`).status() == 200
+    expect keeper.delete(seat).status() == 409
+
+    expect keeper.post(members, `{"name":"mia","role":"manager"}`).status() == 200
+    expect keeper.delete(seat).status() == 204
+    expect keeper.get(members).status() == 404
+  })
+}

@@ -1,11 +1,11 @@
 // When a payload answer is reused, and when it mustn't be.
 import tasks
 import server/scenarios { wait }
-import /src/fixtures { hopper, two_bands }
+import /src/fixtures { boxcar, hopper, two_bands }
 import /src/main { with_server }
 import ./helpers/people { admin }
 import ./helpers/replies { is_usable }
-import ./helpers/trip { set_up_trip, Trip }
+import ./helpers/trip { set_up_branch_trip, set_up_trip, Trip }
 
 with scenarios
 
@@ -112,5 +112,23 @@ test "whatever fails, a lower limit that was acknowledged is obeyed" {
     shown = trip.owner.manager.get("/routes/{trip.route}").int_at("sections.0.bands.0.max_axle_kg")
     expect trip.ask(100).int_at("payload_kg") == 4 * shown - 22_000
     expect shown == 18_000 or (shown == 20_000 and reply.end is not :status(200))
+  })
+}
+
+test "wagon types with the same figures share an answer, even after an edit is undone" {
+  with_server(() => {
+    trip = set_up_branch_trip()
+    first = trip.ask(100)
+    wait(1s)
+    twin = Trip { ..trip, wagon_type: trip.planners.add_wagon_type("Twin", boxcar) }
+    expect twin.ask(100).body == first.body
+
+    twin.set_tare(23_000)
+    expect is_usable(twin.ask(100), 57_000, "axle_load", "Spur")
+    expect trip.ask(100).body == first.body
+
+    expect twin.replace_wagon(twin.planners.manager, revision: 2, "Twin", boxcar).int_at("revision")
+      == 3
+    expect twin.ask(100).body == first.body
   })
 }

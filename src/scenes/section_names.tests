@@ -2,9 +2,11 @@
 import json
 import server/scenarios
 import /src/figures { Name }
-import /src/fixtures { two_bands }
+import /src/fixtures { one_band, two_bands }
 import /src/main { with_server }
 import ./helpers/crew { coast, Crew, found_team, found_track_owner }
+import ./helpers/replies { is_usable }
+import ./helpers/trip { set_up_branch_trip, Trip }
 
 with scenarios
 
@@ -71,5 +73,20 @@ test "whatever a recorded section is called, its limits can be lowered" (drawn: 
       name = Name.of(pieces.map(piece => piece.text()).join("")) else continue
       owner.check_section_name(planners, id, name)
     }
+  })
+}
+
+test "names that differ only in case or in a space are different sections" {
+  with_server(() => {
+    branch = set_up_branch_trip()
+    sections = ["Bridge", "bridge", "Bridge "].map(name => one_band(name, 20_000))
+    trip = Trip { ..branch, route: branch.owner.add_route(sections) }
+    expect is_usable(trip.ask(100), 58_300, "axle_load", "Bridge")
+
+    owner = Crew { ..trip.owner, manager: trip.owner.manager.with_header("idempotency-key", "k") }
+    expect trip.owner.set_limits(trip.route, revision: 1, one_band("BRIDGE", 19_000)).status()
+      == 404
+    expect owner.set_limits(trip.route, revision: 1, one_band("Bridge ", 19_000)).status() == 200
+    expect is_usable(trip.ask(100), 54_300, "axle_load", "Bridge ", revision: 2)
   })
 }

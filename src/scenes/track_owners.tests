@@ -1,9 +1,11 @@
 // Approving a track owner, and what happens to its routes when that's withdrawn.
 import server/scenarios
-import /src/fixtures { two_bands }
+import /src/fixtures { one_band, two_bands }
 import /src/main { with_server }
-import ./helpers/crew { found_team, found_track_owner }
+import ./helpers/crew { Crew, found_team, found_track_owner }
 import ./helpers/people { admin }
+import ./helpers/replies { is_refusal, is_usable }
+import ./helpers/trip { set_up_branch_trip }
 
 with scenarios
 
@@ -31,5 +33,29 @@ test "a track owner's routes are hidden while its approval is withdrawn" {
 
     expect admin().put("/track-owners/{owner.id}", "").status() == 200
     expect owner.manager.get("/routes/{id}").status() == 200
+  })
+}
+
+test "a withdrawn track owner can't change its routes, but a repeat gets the first reply" {
+  with_server(() => {
+    trip = set_up_branch_trip()
+    (owner, id) = (trip.owner, trip.route)
+    repeater = Crew { ..owner, manager: owner.manager.with_header("idempotency-key", "k") }
+    first = repeater.set_limits(id, revision: 1, one_band("Spur", 19_000))
+    expect admin().delete("/track-owners/{owner.id}").status() == 204
+
+    for reply in [
+      owner.set_limits(id, revision: 2, one_band("Spur", 18_000)),
+      owner.replace_route(id, revision: 2, [one_band("Spur", 18_000)]),
+      owner.manager.delete("{owner.path}/routes/{id}"),
+    ] {
+      expect is_refusal(reply, 403, "not_a_track_owner")
+    }
+
+    repeat = repeater.set_limits(id, revision: 1, one_band("Spur", 19_000))
+    expect repeat.status() == 200 and repeat.body == first.body
+
+    expect admin().put("/track-owners/{owner.id}", "").status() == 200
+    expect is_usable(trip.ask(100), 54_300, "axle_load", "Spur", revision: 2)
   })
 }

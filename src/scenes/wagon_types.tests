@@ -43,6 +43,17 @@ test "a wagon type's figures have to be whole, positive and in range" {
   })
 }
 
+test "a wagon type's name has 1 to 100 characters, and isn't blank" {
+  with_server(() => {
+    team = found_team("ann")
+    path = "{team.path}/wagon-types"
+    expect team.manager.post(path, wagon_body("ø".repeat(100), boxcar)).status() == 201
+    for bad in ["ø".repeat(101), "", "   "] {
+      expect is_bad_field(team.manager.post(path, wagon_body(bad, boxcar)), "name")
+    }
+  })
+}
+
 test "a rename of a wagon type can't undo a tare that its sender hasn't seen" {
   with_server(() => {
     trip = set_up_branch_trip()
