@@ -1,5 +1,5 @@
 """A server that Ola's team shares with Eve, who is a track owner too and fills its memory."""
-from service import call, join, largest_section, longest_name, send
+from service import call, found_track_owner, join, largest_section, log_in, longest_name, send
 
 
 def spur_limits(axle_kg):
@@ -16,20 +16,15 @@ def boxcar(tare_kg):
 
 class Crowded:
     def __init__(self, more_sections=()):
-        self.admin = call(200, "POST", "/login", body={"name": "admin", "password": "admin password"})["token"]
-        self.ola, self.eve = join(self.admin, "ola"), join(self.admin, "eve")
-        self.eves_teams = [self.found_track_owner(self.eve) for _ in range(20)]
+        admin = log_in("admin")
+        self.ola, self.eve = join(admin, "ola"), join(admin, "eve")
+        self.eves_teams = [found_track_owner(admin, self.eve) for _ in range(20)]
 
-        team = self.found_track_owner(self.ola)
+        team = found_track_owner(admin, self.ola)
         route_id = call(201, "POST", f"{team}/routes", self.ola, branch(20000, more_sections))["id"]
         wagon_id = call(201, "POST", f"{team}/wagon-types", self.ola, boxcar(21700))["id"]
         self.route, self.wagon = f"{team}/routes/{route_id}", f"{team}/wagon-types/{wagon_id}"
         self.question = f"{team}/payload?route={route_id}&wagon_type={wagon_id}&speed_kmh=100"
-
-    def found_track_owner(self, token):
-        team_id = call(201, "POST", "/teams", token, {"name": "Rail"})["id"]
-        call(200, "PUT", f"/track-owners/{team_id}", self.admin)
-        return f"/teams/{team_id}"
 
     def payload(self):
         return call(200, "GET", self.question, self.ola)["payload_kg"]
@@ -43,7 +38,12 @@ class Crowded:
                 return status
 
     def fill(self):
+        # Wagon types alone would fill it, but routes do most of that sooner. Near the limit, a
+        # request of this size may be refused for the memory that it needs to run, which is a 503.
         for size in (300, 30):
             ballast = {"name": "Ballast", "sections": [largest_section(n) for n in range(size)]}
             assert self.add_until_refused("routes", ballast) in (503, 507)
+        self.fill_with_wagon_types()
+
+    def fill_with_wagon_types(self):
         assert self.add_until_refused("wagon-types", boxcar(1) | {"name": longest_name(0)}) == 507

@@ -4,14 +4,12 @@ import csv
 import io
 import urllib.parse
 
-from service import BILLION, call, join, largest_section, longest_name, server
+from service import BILLION, call, found_track_owner, join, largest_section, log_in, longest_name, server
 
 with server():
-    admin = call(200, "POST", "/login", body={"name": "admin", "password": "admin password"})
-    ola = join(admin["token"], "ola")
-    team_id = call(201, "POST", "/teams", ola, {"name": longest_name(0)})["id"]
-    team = f"/teams/{team_id}"
-    call(200, "PUT", f"/track-owners/{team_id}", admin["token"])
+    admin = log_in("admin")
+    ola = join(admin, "ola")
+    team = found_track_owner(admin, ola, longest_name(0))
     key = call(201, "POST", f"{team}/keys", ola, {"label": "tool", "password": "ola password"})["key"]
 
     wagon = {"name": longest_name(0), "tare_kg": BILLION, "axles": 1000, "length_mm": 1_000_000}

@@ -32,11 +32,23 @@ def call(status, method, path, *args, **options):
     return reply
 
 
+def log_in(name):
+    """Returns their token. Everyone's password is their name, and then the word "password"."""
+    return call(200, "POST", "/login", body={"name": name, "password": f"{name} password"})["token"]
+
+
 def join(admin, name):
     """Invites someone and signs them up. Returns their token."""
     code = call(201, "POST", "/invitations", admin)["code"]
     login = {"name": name, "password": f"{name} password"}
     return call(200, "POST", "/join", body=login | {"code": code})["token"]
+
+
+def found_track_owner(admin, founder, name="Rail"):
+    """Founds a team, and has the admin approve it. Returns the team's path."""
+    team_id = call(201, "POST", "/teams", founder, {"name": name})["id"]
+    call(200, "PUT", f"/track-owners/{team_id}", admin)
+    return f"/teams/{team_id}"
 
 
 @contextlib.contextmanager

@@ -7,12 +7,7 @@ Both "admin" and "keeper" are admins, and cy@rail.example is in no team.
 import pathlib
 import shutil
 
-from service import call, server
-
-
-def log_in(name):
-    return call(200, "POST", "/login", body={"name": name, "password": f"{name} password"})["token"]
-
+from service import call, log_in, server
 
 shutil.unpack_archive(pathlib.Path(__file__).with_name("saved_at_0003.tar.gz"))
 

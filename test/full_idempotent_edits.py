@@ -1,5 +1,5 @@
 #!/usr/bin/env python3
-"""Checks that a busy tool can still lower a limit and raise a tare when memory is full."""
+"""Checks that edits with an idempotency key still lower a limit and raise a tare when memory is full."""
 from crowded import Crowded, boxcar, spur_limits
 from service import call, send, server
 
