@@ -143,121 +143,18 @@ pub State is saved_state.Stored {
 
   fn rules(before: State, after: State, edit tx: Tx) {
     // A new table won't compile until it's listed here.
-    State { teams, seats, wagon_types, track_owners, routes, invitations } = after
+    State { teams: _, seats: _, wagon_types: _, routes: _, track_owners, invitations } = after
 
-    tx.guard_rule(
-      "a member founds at most 20 teams",
-      teams.all_new_values(
-        before.teams,
-        team => team.founder,
-        founder => { teams.count_by(it => it.founder, founder) <= 20 },
-      ),
-      message: "You have founded too many teams.",
-    )
+    team_rules(before, after, edit tx)
+    seat_rules(before, after, edit tx)
+    wagon_type_rules(before, after, edit tx)
+    route_rules(before, after, edit tx)
 
-    // Whoever founds a team takes its first seat, so a team's id must never be free again.
-    teams_stay = teams.all_changes(before.teams, (id, _, _) => teams.has(id))
-    kept_teams_stay = tx.keeps_rule("a team is never removed", teams_stay)
-    proved require kept_teams_stay
-
-    by_manager = seats.all_changes(before.seats, ((team, member), _, role) => {
-      is_founding = not before.teams.has(team) and teams.has(team)
-      before.seats.get((team, tx.user_id)) == :manager
-        or (member == tx.user_id and (is_founding or role is none))
-    })
-
-    kept_by_manager =
-      tx.keeps_rule("only a manager changes who is in a team, though anyone may leave", by_manager)
-    proved require kept_by_manager
-
-    tx.guard_rule(
-      "a team has a manager",
-      seats.all_changes(
-        before.seats,
-        ((team, _), _, _) => seats.count_by(it => it.managed_team, team) > 0,
-      ),
-      message: "A team has to keep a manager.",
-    )
-
-    tx.guard_rule(
-      "a team has at most 1,000 people",
-      seats.all_changes(before.seats, ((team, _), _, _) => seats.count_under(team) <= 1_000),
-      message: "The team has too many people.",
-    )
-
-    by_own_team = wagon_types.all_changes(before.wagon_types, ((team, _), _, row) => {
-      before.seats.has((team, tx.user_id)) and (row is none or row?.owner == team)
-    })
-
-    kept_by_own_team = tx.keeps_rule("only a team's people change its wagon types", by_own_team)
-    proved require kept_by_own_team
-
-    wagon_from_current = wagon_types.all_changes(
-      before.wagon_types,
-      ((team, _), old_row, new_row) => {
-        (some(was), some(now)) = (old_row, new_row) else return true
-        writer = access.writer_for(before, tx, team, :record) catch _ { return false }
-        (some(earlier), some(later)) =
-          (writer.read_wagon_type(was), writer.read_wagon_type(now)) else return false
-        later == earlier or later.revision == earlier.revision + 1
-      },
-    )
-
-    kept_wagon_from_current =
-      tx.keeps_rule("a wagon type is only replaced from its current revision", wagon_from_current)
-    proved require kept_wagon_from_current
-
-    tx.guard_rule(
-      "a team has at most 1,000 wagon types",
-      wagon_types.all_changes(
-        before.wagon_types,
-        ((team, _), _, _) => wagon_types.count_under(team) <= 1_000,
-      ),
-      message: "The team has too many wagon types.",
-    )
-
+    // The admin's two tables have one rule each. Leave those here: Stet only passes the functions'
+    // `proved require` lines on to each change if this one has such a line too.
     by_admin = track_owners.all_changes(before.track_owners, (_, _, _) => tx.role >= admin_role)
     kept_by_admin = tx.keeps_rule("only the admin says who is a track owner", by_admin)
     proved require kept_by_admin
-
-    by_track_owner = routes.all_changes(before.routes, (_, old_route, new_route) => {
-      (old_route is not some(was) or before.acts_for_track_owner(tx.user_id, was.owner))
-        and (new_route is not some(now) or before.acts_for_track_owner(tx.user_id, now.owner))
-    })
-
-    kept_by_track_owner = tx.keeps_rule("only its track owner changes a route", by_track_owner)
-    proved require kept_by_track_owner
-
-    is_revised = routes.all_changes(before.routes, (_, old_route, new_route) => {
-      match (old_route, new_route) {
-        (some(was), some(now)) => now.follows(was)
-        else => true
-      }
-    })
-
-    kept_revised = tx.keeps_rule("a route that changes gets a higher revision", is_revised)
-    proved require kept_revised
-
-    from_current = routes.all_changes(before.routes, (_, old_route, new_route) => {
-      match (old_route, new_route) {
-        (some(was), some(now)) => now == was or now.revision == was.revision + 1
-        else => true
-      }
-    })
-
-    kept_from_current =
-      tx.keeps_rule("a route is only changed from its current revision", from_current)
-    proved require kept_from_current
-
-    tx.guard_rule(
-      "a track owner has at most 1,000 routes",
-      routes.all_new_values(
-        before.routes,
-        route => route.owner,
-        owner => routes.count_by(it => it.owner, owner) <= 1_000,
-      ),
-      message: "The team has too many routes.",
-    )
 
     admin_invites = invitations.all_changes(before.invitations, (_, _, invitation) => {
       invitation is none or tx.role >= admin_role
@@ -267,4 +164,125 @@ pub State is saved_state.Stored {
       tx.keeps_rule("only the admin makes or extends an invitation", admin_invites)
     proved require kept_admin_invites
   }
+}
+
+fn team_rules(before: State, after: State, edit tx: Tx) {
+  tx.guard_rule(
+    "a member founds at most 20 teams",
+    after.teams.all_new_values(
+      before.teams,
+      team => team.founder,
+      founder => { after.teams.count_by(it => it.founder, founder) <= 20 },
+    ),
+    message: "You have founded too many teams.",
+  )
+
+  // Whoever founds a team takes its first seat, so a team's id must never be free again.
+  teams_stay = after.teams.all_changes(before.teams, (id, _, _) => after.teams.has(id))
+  kept_teams_stay = tx.keeps_rule("a team is never removed", teams_stay)
+  proved require kept_teams_stay
+}
+
+fn seat_rules(before: State, after: State, edit tx: Tx) {
+  by_manager = after.seats.all_changes(before.seats, ((team, member), _, role) => {
+    is_founding = not before.teams.has(team) and after.teams.has(team)
+    before.seats.get((team, tx.user_id)) == :manager
+      or (member == tx.user_id and (is_founding or role is none))
+  })
+
+  kept_by_manager =
+    tx.keeps_rule("only a manager changes who is in a team, though anyone may leave", by_manager)
+  proved require kept_by_manager
+
+  tx.guard_rule(
+    "a team has a manager",
+    after.seats.all_changes(
+      before.seats,
+      ((team, _), _, _) => after.seats.count_by(it => it.managed_team, team) > 0,
+    ),
+    message: "A team has to keep a manager.",
+  )
+
+  tx.guard_rule(
+    "a team has at most 1,000 people",
+    after.seats.all_changes(
+      before.seats,
+      ((team, _), _, _) => after.seats.count_under(team) <= 1_000,
+    ),
+    message: "The team has too many people.",
+  )
+}
+
+fn wagon_type_rules(before: State, after: State, edit tx: Tx) {
+  by_own_team = after.wagon_types.all_changes(before.wagon_types, ((team, _), _, row) => {
+    before.seats.has((team, tx.user_id)) and (row is none or row?.owner == team)
+  })
+
+  kept_by_own_team = tx.keeps_rule("only a team's people change its wagon types", by_own_team)
+  proved require kept_by_own_team
+
+  wagon_from_current = after.wagon_types.all_changes(
+    before.wagon_types,
+    ((team, _), old_row, new_row) => {
+      (some(was), some(now)) = (old_row, new_row) else return true
+      writer = access.writer_for(before, tx, team, :record) catch _ { return false }
+      (some(earlier), some(later)) =
+        (writer.read_wagon_type(was), writer.read_wagon_type(now)) else return false
+      later == earlier or later.revision == earlier.revision + 1
+    },
+  )
+
+  kept_wagon_from_current =
+    tx.keeps_rule("a wagon type is only replaced from its current revision", wagon_from_current)
+  proved require kept_wagon_from_current
+
+  tx.guard_rule(
+    "a team has at most 1,000 wagon types",
+    after.wagon_types.all_changes(
+      before.wagon_types,
+      ((team, _), _, _) => after.wagon_types.count_under(team) <= 1_000,
+    ),
+    message: "The team has too many wagon types.",
+  )
+}
+
+fn route_rules(before: State, after: State, edit tx: Tx) {
+  by_track_owner = after.routes.all_changes(before.routes, (_, old_route, new_route) => {
+    (old_route is not some(was) or before.acts_for_track_owner(tx.user_id, was.owner))
+      and (new_route is not some(now) or before.acts_for_track_owner(tx.user_id, now.owner))
+  })
+
+  kept_by_track_owner = tx.keeps_rule("only its track owner changes a route", by_track_owner)
+  proved require kept_by_track_owner
+
+  is_revised = after.routes.all_changes(before.routes, (_, old_route, new_route) => {
+    match (old_route, new_route) {
+      (some(was), some(now)) => now.follows(was)
+      else => true
+    }
+  })
+
+  kept_revised = tx.keeps_rule("a route that changes gets a higher revision", is_revised)
+  proved require kept_revised
+
+  from_current = after.routes.all_changes(before.routes, (_, old_route, new_route) => {
+    match (old_route, new_route) {
+      (some(was), some(now)) => now == was or now.revision == was.revision + 1
+      else => true
+    }
+  })
+
+  kept_from_current =
+    tx.keeps_rule("a route is only changed from its current revision", from_current)
+  proved require kept_from_current
+
+  tx.guard_rule(
+    "a track owner has at most 1,000 routes",
+    after.routes.all_new_values(
+      before.routes,
+      route => route.owner,
+      owner => after.routes.count_by(it => it.owner, owner) <= 1_000,
+    ),
+    message: "The team has too many routes.",
+  )
 }
