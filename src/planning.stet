@@ -88,7 +88,7 @@ pub proof fn reuse_is_exact(
   choice: Choice,
   chosen: Chosen,
 ) {
-  // `State.rules` keeps this true of a route, for as long as it's stored.
+  // `State.rules` keeps this true of a stored route, as `state.edited_route_follows` shows.
   require first_choice.route != choice.route
     or chosen.route.follows(first.route)
     or first.route.follows(chosen.route)

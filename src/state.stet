@@ -47,6 +47,17 @@ pub fn SeenRevision.check_is(self, current: Int) {
   if @number != current { fail error.conflict(code: "stale_revision") }
 }
 
+// An edit counts on from what its client saw, and not from what's stored. So `State.rules` only
+// lets it be saved if that's still the current revision.
+fn SeenRevision.next(self) -> Int { @number + 1 }
+
+// A route or a wagon type, which is only edited from its current revision.
+trait Revised: Equal { current_revision(self) -> Int }
+
+fn is_edit_from_current<Row: Revised>(was: Row, now: Row) -> Bool {
+  now == was or now.current_revision() == was.current_revision() + 1
+}
+
 // Other modules can only change a wagon type with `revised`.
 pub type WagonType {
   pub readonly name: Name,
@@ -57,13 +68,18 @@ pub type WagonType {
 pub WagonType is store.Row
 pub WagonType is Equal
 
+WagonType is Revised {
+  fn current_revision(self) -> Int { @revision }
+}
+
 pub fn WagonType.new(name: Name, wagon: Wagon) -> WagonType {
   WagonType { name, wagon, revision: 1 }
 }
 
-// This counts on from what the client saw, as `Route.revised` does.
-pub fn WagonType.revised(seen: SeenRevision, name: Name, wagon: Wagon) -> WagonType {
-  WagonType { name, wagon, revision: seen.number + 1 }
+pub fn WagonType.revised(self, seen: SeenRevision, name: Name, wagon: Wagon) -> WagonType {
+  claim result.revision == seen.number + 1
+
+  WagonType { ..self, name, wagon, revision: seen.next() }
 }
 
 // Other modules can only change a route with `revised`. The sections are frozen so that reading a
@@ -77,21 +93,31 @@ pub type Route {
 
 pub Route is store.Row
 
+Route is Revised {
+  fn current_revision(self) -> Int { @revision }
+}
+
 pub fn Route.new(owner: Str, name: Name, take sections: Sections) -> Route {
   Route { owner, name, revision: 1, sections: Frozen.of(sections) }
 }
 
-// This counts on from what the client saw, so `State.rules` only lets the result be saved if that's
-// still the current revision.
 pub fn Route.revised(self, seen: SeenRevision, name: Name, take sections: Sections) -> Route {
   claim result.revision == seen.number + 1
 
-  Route { owner: @owner, name, revision: seen.number + 1, sections: Frozen.of(sections) }
+  Route { ..self, name, sections: Frozen.of(sections), revision: seen.next() }
 }
 
 // A route has either stayed as it was, or got a higher revision. Reusing answers depends on that.
-pub fn Route.follows(self, earlier: Route) -> Bool {
+pub spec fn Route.follows(self, earlier: Route) -> Bool {
   @revision > earlier.revision or self == earlier
+}
+
+// `route_rules` only allows edits from the current revision. This shows that after any number of
+// those, a route follows each of its earlier versions.
+pub proof fn edited_route_follows(earlier: Route, was: Route, now: Route) {
+  require was.follows(earlier)
+
+  claim if is_edit_from_current(was, now) { now.follows(was) and now.follows(earlier) }
 }
 
 pub data RouteIndexes { owner: store.Index<Text> }
@@ -221,20 +247,23 @@ fn wagon_type_rules(before: State, after: State, edit tx: Tx) {
   kept_by_own_team = tx.keeps_rule("only a team's people change its wagon types", by_own_team)
   proved require kept_by_own_team
 
-  wagon_from_current = after.wagon_types.all_changes(
+  from_current = after.wagon_types.all_changes(
     before.wagon_types,
     ((team, _), old_row, new_row) => {
-      (some(was), some(now)) = (old_row, new_row) else return true
+      (some(old_stored), some(new_stored)) = (old_row, new_row) else return true
+
+      // The rows are private, so even a rule can only read them as one of the team's people. The
+      // rule above has already tested that the change is made for one.
       writer = access.writer_for(before, tx, team, :record) catch _ { return false }
-      (some(earlier), some(later)) =
-        (writer.read_wagon_type(was), writer.read_wagon_type(now)) else return false
-      later == earlier or later.revision == earlier.revision + 1
+      was = writer.read_wagon_type(old_stored) else return false
+      now = writer.read_wagon_type(new_stored) else return false
+      is_edit_from_current(was, now)
     },
   )
 
-  kept_wagon_from_current =
-    tx.keeps_rule("a wagon type is only replaced from its current revision", wagon_from_current)
-  proved require kept_wagon_from_current
+  kept_from_current =
+    tx.keeps_rule("a wagon type is only replaced from its current revision", from_current)
+  proved require kept_from_current
 
   tx.guard_rule(
     "a team has at most 1,000 wagon types",
@@ -255,21 +284,9 @@ fn route_rules(before: State, after: State, edit tx: Tx) {
   kept_by_track_owner = tx.keeps_rule("only its track owner changes a route", by_track_owner)
   proved require kept_by_track_owner
 
-  is_revised = after.routes.all_changes(before.routes, (_, old_route, new_route) => {
-    match (old_route, new_route) {
-      (some(was), some(now)) => now.follows(was)
-      else => true
-    }
-  })
-
-  kept_revised = tx.keeps_rule("a route that changes gets a higher revision", is_revised)
-  proved require kept_revised
-
   from_current = after.routes.all_changes(before.routes, (_, old_route, new_route) => {
-    match (old_route, new_route) {
-      (some(was), some(now)) => now == was or now.revision == was.revision + 1
-      else => true
-    }
+    (some(was), some(now)) = (old_route, new_route) else return true
+    is_edit_from_current(was, now)
   })
 
   kept_from_current =

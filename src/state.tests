@@ -78,16 +78,13 @@ test "only a team's people change its wagon types" {
 }
 
 test "a wagon type is only replaced from its current revision" {
+  current = WagonType { name: "Hopper", wagon: hopper, revision: 3 }
   var before = two_teams()
-  before.wagon_types.put(("red", "1"), Private("red", WagonType {
-    name: "Hopper",
-    wagon: hopper,
-    revision: 3,
-  }))
+  before.wagon_types.put(("red", "1"), Private("red", current))
 
   seen = SeenRevision { number: each(0..=5) }
   expect (seen.number == 3) == is_allowed(before, "bo", state => {
-    state.wagon_types.put(("red", "1"), Private("red", WagonType.revised(seen, "Tipper", hopper)))
+    state.wagon_types.put(("red", "1"), Private("red", current.revised(seen, "Tipper", hopper)))
   })
 }
 

@@ -148,7 +148,7 @@ pub fn overwrite(
   seen = error.check_field("revision", new.revision, "is needed")
   seen.check_is(current.revision)
 
-  row = WagonType.revised(seen, new.body.value.name, new.body.value.wagon())
+  row = current.revised(seen, new.body.value.name, new.body.value.wagon())
   room_left.check_growth(row.name.size - current.name.size)
   state.wagon_types.put(viewer.key(id), Private(viewer.team(), row))
   response_for(id, row)
