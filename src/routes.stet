@@ -80,11 +80,6 @@ fn create(caller: SignedIn<Text>, request: Request, team: Str, new: NewRoute) ->
   })
 }
 
-// Counts each text's bytes, and 8 for each number.
-fn stored_bytes(route: Route) -> Int {
-  route.name.size + route.sections.sum(section => section.name.size + 8 + 16 * section.bands.size)
-}
-
 data Replacement is Json { revision: SeenRevision, name: Name, sections: NewSections }
 
 fn replace_one(
@@ -95,12 +90,13 @@ fn replace_one(
   body: Replacement,
 ) -> Response {
   room_left = room.left()
-  database.write(request, room_left.editor(caller), (state, tx) => {
+  editor = room_left.drop_idempotency_key_if_full(caller)
+  database.write(request, editor, (state, tx) => {
     current = access.track_owner_for(state, tx, team).route(state, id)
     body.revision.check_is(current.revision)
 
     route = current.revised(body.revision, body.name, body.sections)
-    room_left.check_growth(stored_bytes(route) - stored_bytes(current))
+    room_left.check_route(current, route)
     state.routes.put(id, route)
     http.json_of(200, summary(state, id, route))
   })
@@ -108,8 +104,8 @@ fn replace_one(
 
 data Limits is Json { revision: SeenRevision, bands: Bands, max_kg_per_metre: LimitKg }
 
-// Changes the limits of one section, and leaves the others as they are. It doesn't check for room,
-// since lowering a limit can take another band, and a section's bands are few.
+// Changes the limits of one section, and leaves the others as they are. A full server always takes
+// this, as src/room.stet explains.
 fn set_limits(
   caller: SignedIn<Text>,
   request: Request,
@@ -118,7 +114,8 @@ fn set_limits(
   name: http.WithSlashes,
   limits: Limits,
 ) -> Response {
-  database.write(request, room.left().editor(caller), (state, tx) => {
+  editor = room.left().drop_idempotency_key_if_full(caller)
+  database.write(request, editor, (state, tx) => {
     current = access.track_owner_for(state, tx, team).route(state, id)
     limits.revision.check_is(current.revision)
 

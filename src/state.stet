@@ -5,6 +5,7 @@ import server/saved_state { Tx }
 import server/store
 import ./access
 import ./figures { Name, Sections, Wagon }
+import ./room
 
 pub data Team { name: Name, founder: Text }
 
@@ -159,12 +160,8 @@ fn State.acts_for_track_owner(self, user_id: Str, team: Str) -> Bool {
 pub State is saved_state.Stored {
   keeps_members = true
 
-  // Other teams can fill the server, and that mustn't stop a figure from being corrected. So a
-  // change to a stored route or wagon type may use the room that the store keeps in reserve.
   fn add_to_change(before: State, edit after: State, edit tx: Tx) {
-    leaves_figures_alone = after.routes.all_old_rows(before.routes, _ => false)
-      and after.wagon_types.all_old_rows(before.wagon_types, _ => false)
-    if not leaves_figures_alone { tx.allow_when_full() }
+    room.allow_corrections(before, after, edit tx)
   }
 
   fn rules(before: State, after: State, edit tx: Tx) {

@@ -59,11 +59,11 @@ data NewMember is Json { name: Text, role: Role }
 // Adds someone by the name of their account, or changes their role. An email address is only a
 // name here, and is never confirmed, so `by_name` wouldn't find it.
 fn set_member(caller: SignedIn<Text>, request: Request, team: Str, new: NewMember) -> Response {
-  (room_left, stores_key) = (room.left(), request.header("idempotency-key") is not none)
+  room_left = room.left()
   database.write(request, caller, (state, tx) => {
     viewer = access.writer_for(state, tx, team, :manage)
     account = error.check_field("name", tx.members.any_by_name(new.name), "isn't an account's name")
-    if stores_key or not state.seats.has(viewer.key(account.id)) { room_left.check_addition() }
+    room_left.check_seat(request, is_new: not state.seats.has(viewer.key(account.id)))
 
     if state.seats.get(viewer.key(account.id)) == :manager and new.role != :manager {
       tx.withhold_stored_responses(account.id)

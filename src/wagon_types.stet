@@ -130,7 +130,8 @@ fn replace_one(
   new: Replacement,
 ) -> Response {
   room_left = room.left()
-  database.write(request, room_left.editor(caller), (state, tx) => {
+  editor = room_left.drop_idempotency_key_if_full(caller)
+  database.write(request, editor, (state, tx) => {
     http.json_of(200, overwrite(edit state, tx, room_left, team, id, new))
   })
 }
@@ -149,7 +150,7 @@ pub fn overwrite(
   seen.check_is(current.revision)
 
   row = current.revised(seen, new.body.value.name, new.body.value.wagon())
-  room_left.check_growth(row.name.size - current.name.size)
+  room_left.check_wagon_type(current, row)
   state.wagon_types.put(viewer.key(id), Private(viewer.team(), row))
   response_for(id, row)
 }
