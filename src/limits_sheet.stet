@@ -3,6 +3,7 @@ import csv
 import ./answer { Cause, Status, Verdict }
 import ./figures { Section, SpeedKmh, Wagon }
 import ./payload
+import ./sheet
 
 // The axle columns are empty if no band covers the speed.
 data Row is csv.Csv {
@@ -106,11 +107,5 @@ pub fn write(sections: [Section], wagon: Wagon, speed: SpeedKmh) -> csv.Writer {
     of_sections == sections and for_wagon == wagon and at_speed == speed
   }
 
-  var sheet = csv.Writer.for_people(',')
-  sheet.write_header<Row>()
-  for row in rows(sections, wagon, speed) {
-    sheet.write_record(row) catch e { panic("a row fits its own header: {e}") }
-  }
-
-  sheet
+  sheet.of(rows(sections, wagon, speed))
 }

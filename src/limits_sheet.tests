@@ -2,8 +2,8 @@ import ./figures { Sections }
 import ./fixtures { hopper, one_band, section }
 
 fn text_of(sections: Sections, wagon: Wagon, speed: SpeedKmh) -> Text {
-  var sheet = write(sections, wagon, speed)
-  sheet.take_text()
+  var written = write(sections, wagon, speed)
+  written.take_text()
 }
 
 test "each section has a row, with its limits and what they leave for the load" {

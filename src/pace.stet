@@ -13,6 +13,7 @@ pub data Slowing is Json { section: Text, speed_kmh: SpeedKmh, limited_by: Cause
 
 // A section that's too weak for the load at any speed. `excess_kg` is at its slowest band.
 pub data Overload { section: Text, limited_by: Cause, excess_kg: Int }
+pub Overload is Json { section as "weakest_section" }  // A plan only shows the worst one.
 
 pub type Pace = full_speed | slowed(Slowing) | overloaded(Overload)
 

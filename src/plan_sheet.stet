@@ -3,6 +3,7 @@ import csv
 import ./answer { Cause, Status }
 import ./figures { Section, Train }
 import ./pace
+import ./sheet
 
 data Row is csv.Csv {
   section: Text,
@@ -61,11 +62,5 @@ pub fn write(sections: [Section], train: Train) -> csv.Writer {
   claim rows called
   claim before rows(of_sections, for_train) { of_sections == sections and for_train == train }
 
-  var sheet = csv.Writer.for_people(',')
-  sheet.write_header<Row>()
-  for row in rows(sections, train) {
-    sheet.write_record(row) catch e { panic("a row fits its own header: {e}") }
-  }
-
-  sheet
+  sheet.of(rows(sections, train))
 }

@@ -2,8 +2,8 @@ import ./figures { Sections }
 import ./fixtures { hopper, plain }
 
 fn text_of(sections: [Section], train: Train) -> Text {
-  var sheet = write(sections, train)
-  sheet.take_text()
+  var written = write(sections, train)
+  written.take_text()
 }
 
 test "a section's name can't run as a formula, or break its row" {

@@ -1,15 +1,14 @@
 // A load's run over a whole route: where it has to slow, and which loads would do better.
 import format
 import json { Json }
-import ./answer { Cause }
+import ./answer
 import ./figures { Section, SpeedKmh, Train }
-import ./pace { crawl_kmh, Slowing }
+import ./pace { crawl_kmh, Overload, Slowing }
 import ./payload
 
 pub data Run { steady_speed_kmh: SpeedKmh, slowings: List<Slowing> }
-pub data Refusal { weakest_section: Text, limited_by: Cause, excess_kg: Int }
 
-pub type Outcome = usable(Run) | unusable(Refusal)
+pub type Outcome = usable(Run) | unusable(Overload)
 pub Outcome is Json { tag = :member("status") }
 
 // Each payload is none if no load qualifies, not even 0.
@@ -23,14 +22,12 @@ spec fn Run.is_true_of(self, sections: [Section], train: Train) -> Bool {
     and (any section in sections { pace.over(section, train).kmh(train) == @steady_speed_kmh })
 }
 
-// It has the figures of the section at `index`. No section is exceeded by more than that one, and
+// It's the overload of the section at `index`. No section is exceeded by more than that one, and
 // each one before it is exceeded by less.
-spec fn Refusal.is_true_of(self, sections: [Section], index: Size, train: Train) -> Bool {
-  fitting_kg = train.load_kg - @excess_kg
+spec fn is_worst(overload: Overload, sections: [Section], index: Size, train: Train) -> Bool {
+  fitting_kg = train.load_kg - overload.excess_kg
   index < sections.size
-    and pace.over(sections[index], train) is :overloaded(overload)
-    and (@weakest_section, @limited_by, @excess_kg)
-      == (overload.section, overload.limited_by, overload.excess_kg)
+    and pace.over(sections[index], train) == :overloaded(overload)
     and (every section in sections { payload.allows(section, train.wagon, 1, fitting_kg) })
     and (every i in 0..index { payload.allows(sections[i], train.wagon, 1, fitting_kg + 1) })
 }
@@ -59,8 +56,8 @@ pub fn over(sections: [Section], train: Train) -> Plan {
 
   claim match result.outcome.value {
     :usable(usable) => usable.is_true_of(sections, train)
-    :unusable(refusal) =>
-      refusal.is_true_of(sections, payload.weakest(sections, train.wagon, 1).index, train)
+    :unusable(overload) =>
+      is_worst(overload, sections, payload.weakest(sections, train.wagon, 1).index, train)
   }
 
   claim if result.max_payload_kg is some(kg) { kg >= 0 }
@@ -69,11 +66,7 @@ pub fn over(sections: [Section], train: Train) -> Plan {
   // The section that allows least at a crawl is also the one that a load exceeds most.
   weakest = payload.weakest(sections, train.wagon, crawl_kmh)
   outcome: Outcome = match pace.over(sections[weakest.index], train) {
-    :overloaded(overload) => :unusable(Refusal {
-      weakest_section: overload.section,
-      limited_by: overload.limited_by,
-      excess_kg: overload.excess_kg,
-    })
+    :overloaded(overload) => :unusable(overload)
     :full_speed | :slowed(_) => :usable(run(sections, train))
   }
 

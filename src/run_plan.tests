@@ -11,7 +11,7 @@ test "of sections that are exceeded by as much, the first is named, with its own
   ]
 
   expect over(sections, train).outcome.value
-    == :unusable(Refusal { weakest_section: "First", limited_by: :metre_load, excess_kg: 1_000 })
+    == :unusable(Overload { section: "First", limited_by: :metre_load, excess_kg: 1_000 })
 }
 
 test "a payload of 0 is given, and not left out" {
