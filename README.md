@@ -139,7 +139,7 @@ A section *allows* a load if the loaded wagon, with its weight spread evenly, is
 - A lighter load never lowers a planned speed, or makes a usable plan unusable.
 
 ### Replies and their reuse
-**Proved** (src/planning.stet, src/state.stet):
+**Proved** (src/lookup.stet, src/reuse.stet, src/payload_endpoints.stet, src/plan_endpoints.stet, src/state.stet):
 - Each request looks up the route and the team's wagon type that it names, in the data as it's stored then. It never finds a route whose owner's approval is withdrawn. Otherwise, if both exist, the look-up never refuses one of the team's people.
 - The reply is what the cache returns for that question, and what's put in the cache is the answer or the plan above.
 - A step is no part of the question. It only adds that answer's stepped payload, and a reply without a step has none.

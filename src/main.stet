@@ -6,6 +6,7 @@ import settings
 import system
 import server/api_keys
 import server/auth
+import server/cached
 import server/config
 import server/http
 import server/members
@@ -15,8 +16,10 @@ import ./access
 import ./accounts
 import ./admin
 import ./invitations
-import ./planning
+import ./payload_endpoints
+import ./plan_endpoints
 import ./privacy
+import ./reuse
 import ./routes
 import ./state { admin_role, database }
 import ./team_keys
@@ -54,6 +57,9 @@ claim never uses members.sign_up_with_identity
 // Nobody is promoted, so the admin's role only comes from the settings.
 claim before members.set_role(_, _, role, _, _) { role == 0 }
 
+// The cache only holds what src/reuse.stet's claims say.
+claim never uses cached.any_answer except [reuse.answer_for, reuse.plan_for]
+
 // A key changes nothing. That takes this claim and the two in the functions that it lists.
 claim never uses http.Router.with except [add_routes_without_keys, add_key_routes]
 
@@ -81,7 +87,8 @@ fn add_key_routes(edit router: http.Router<Text>) {
   claim before http.Router.adds(_, route, _) { not route.writes }
 
   router.with(access.open_to_keys, group => {
-    planning.add_key_routes(edit group)
+    payload_endpoints.add_key_routes(edit group)
+    plan_endpoints.add_key_routes(edit group)
     routes.add_key_routes(edit group)
     wagon_types.add_key_routes(edit group)
   })

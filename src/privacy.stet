@@ -6,8 +6,8 @@ import server/http { SignedIn }
 import server/members { Members }
 import server/private_rows { Private }
 import server/saved_state { Tx }
+import ./lookup { Choice, Inputs }
 import ./paging { Page, Wanted }
-import ./planning { Choice, Chosen }
 import ./room { Room }
 import ./state { State, WagonType }
 import ./wagon_types { Replacement, WagonTypeBody, WagonTypeResponse }
@@ -28,7 +28,7 @@ fn HiddenEdit.applied_to(self, state: State) -> State {
 type Outcome =
   | listed(Page<WagonTypeResponse>)
   | shown(WagonTypeResponse)
-  | planned(Chosen)  // The payload, the run plan and their sheets are all made from this.
+  | planned(Inputs)  // The payload, the run plan and their sheets are all made from this.
   | deleted
   | refused(error.Error)
 

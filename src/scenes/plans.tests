@@ -204,5 +204,10 @@ test "a plan's question is refused with the name of a missing or bad field" {
       reply = trip.planners.manager.get(path.replace("{field}=", "other="))
       expect is_bad_field(reply, field)
     }
+
+    for (field, speed) in [("load_kg", "0"), ("speed_kmh", "%ff")] {
+      both_bad = path.replace("kmh=100", "kmh={speed}").replace("kg=66000", "kg=-1")
+      expect is_bad_field(trip.planners.manager.get(both_bad), field)
+    }
   })
 }

@@ -1,4 +1,4 @@
-import ./figures { Sections }
+import ./figures { Sections, Train }
 
 // The cache keeps an answer as JSON, and the prover can't show that a `Flat` reads back.
 test "an answer comes back from JSON as it was" (
