@@ -18,7 +18,7 @@ os.environ.setdefault("PORT", "8099")
 os.environ.update(URL=f"http://127.0.0.1:{os.environ['PORT']}", DATA=f"{folder.name}/data", STET_MEMORY="256M")
 
 sections = [largest_section(n) for n in range(999)]
-keys = (f"key {n}" for n in itertools.count())
+idempotency_keys = (f"key {n}" for n in itertools.count())
 
 
 def add(kind, body, teams):
@@ -29,7 +29,7 @@ def add(kind, body, teams):
 
 def send_until_refused(requests):
     for method, path, body in requests:
-        status = send(method, path, rail.eve, body, next(keys))[0]
+        status = send(method, path, rail.eve, body, next(idempotency_keys))[0]
         if status not in (200, 201):
             assert status == 507, (method, path, status)
             return
@@ -45,11 +45,11 @@ def correct_everything():
     for axle_kg in range(15000, 15010):
         revision = call(200, "GET", rail.question, rail.ola)["route_revision"]
         replacement = branch(axle_kg + 1, sections) | {"revision": revision}
-        call(200, "PUT", rail.route, rail.ola, replacement, next(keys))
+        call(200, "PUT", rail.route, rail.ola, replacement, next(idempotency_keys))
         lowered = spur_limits(axle_kg) | {"revision": revision + 1}
-        call(200, "PUT", f"{rail.route}/sections/Spur", rail.ola, lowered, next(keys))
+        call(200, "PUT", f"{rail.route}/sections/Spur", rail.ola, lowered, next(idempotency_keys))
         corrected = boxcar(23000) | {"revision": call(200, "GET", rail.wagon, rail.ola)["revision"]}
-        call(200, "PUT", rail.wagon, rail.ola, corrected, next(keys))
+        call(200, "PUT", rail.wagon, rail.ola, corrected, next(idempotency_keys))
         assert rail.payload() == 4 * axle_kg - 23000
 
 

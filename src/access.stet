@@ -7,95 +7,91 @@ import server/private_rows { Private, Reader }
 import server/saved_state { Tx }
 import ./state { Role, Route, State, WagonType }
 
-pub type Action = plan | record | see_people | manage
+pub type Action = plan | record | see_people | leave | manage
 
 table may(role: Role, action: Action) -> Bool {
-  :manager | _                               => true
-  :member  | :plan or :record or :see_people => true
-  :member  | :manage                         => false
+  :manager | _                                         => true
+  :member  | :plan or :record or :see_people or :leave => true
+  :member  | :manage                                   => false
 }
 
-// Someone who is acting within one team.
-pub check Viewer { reader: Reader }
+// Anyone may leave a team, but it takes a manager to remove someone else.
+pub fn leave_or_manage(tx: Tx, removed_id: Str) -> Action {
+  if removed_id == tx.user_id { :leave } else { :manage }
+}
 
-pub fn Viewer.team(self) -> Str { @reader.owner }
+// One of a team's people or keys, who has been let in to act within that team.
+pub check Insider { reader: Reader }
 
-// The key of one of the team's rows.
-pub fn Viewer.key(self, id: Str) -> (Text, Text) { (@team(), id) }
+pub fn Insider.team(self) -> Str { @reader.owner }
 
-pub fn Viewer.read_wagon_type(self, stored: Private<WagonType>) -> WagonType? {
+// Where a table has the team's row with this id.
+pub fn Insider.row_id(self, id: Str) -> (Text, Text) { (@team(), id) }
+
+pub fn Insider.read_wagon_type(self, stored: Private<WagonType>) -> WagonType? {
   claim if result is not none { stored.owner == @reader.owner }
 
   stored.read(@reader)
 }
 
-// Fails with 404 unless the viewer's team has this wagon type.
-pub fn Viewer.wagon_type(self, state: State, id: Str) -> WagonType {
-  stored = error.found(state.wagon_types.get(@key(id)))
+// Fails with 404 unless the insider's team has this wagon type.
+pub fn Insider.wagon_type(self, state: State, id: Str) -> WagonType {
+  stored = error.found(state.wagon_types.get(@row_id(id)))
   error.found(@read_wagon_type(stored))
 }
 
-fn permit(role: Role, action: Action) {
+// The insider acts within this team, the user is in it, and only a manager is let in to manage it.
+spec fn Insider.has_seat(self, state: State, user_id: Str, team: Str, action: Action) -> Bool {
+  @reader.owner == team
+    and state.seats.row((team, user_id)) is some(role)
+    and (action is not :manage or role == :manager)
+}
+
+// To an outsider, a team is a 404, as if it didn't exist. This takes anyone's id, so it's private.
+fn let_in(state: State, user_id: Str, team: Str, action: Action) -> Insider {
+  role = error.found(state.seats.get((team, user_id)))
   if not may(role, action) { fail error.forbidden(code: "not_allowed") }
+  Insider { reader: private_rows.read_as(team) }
 }
 
-// To an outsider, a team is a 404, as if it didn't exist.
-pub fn viewer_for(state: State, caller: SignedIn<Text>, team: Str, action: Action) -> Viewer {
-  claim if succeeds {
-    state.seats.row((result.reader.owner, caller.id)) is not none
-  }
+// Lets in a request's caller, outside a change.
+pub fn viewer_for(state: State, caller: SignedIn<Text>, team: Str, action: Action) -> Insider {
+  claim if succeeds { result.has_seat(state, caller.id, team, action) }
 
-  claim if succeeds { result.reader.owner == team }
-  claim if succeeds and action is :manage { state.seats.row((team, caller.id)) == :manager }
-
-  role = error.found(state.seats.get((team, caller.id)))
-  permit(role, action)
-  Viewer { reader: private_rows.read_as(team) }
+  let_in(state, caller.id, team, action)
 }
 
-// The options of the routes that a team's key may call. A key gets into no other route.
+// Lets in whoever a change is made for.
+pub fn writer_for(state: State, tx: Tx, team: Str, action: Action) -> Insider {
+  claim if succeeds { result.has_seat(state, tx.user_id, team, action) }
+
+  let_in(state, tx.user_id, team, action)
+}
+
+// The options of the endpoints that a team's key may call. A key gets into no other endpoint.
 pub const open_to_keys = http.Options { caller_kinds: ["_", "team_key"] }
 
 // Like `viewer_for` with `:plan`, but it also accepts one of the team's keys.
-pub fn planner_for(state: State, accounts: Members, caller: SignedIn<Text>, team: Str) -> Viewer {
+pub fn planner_for(state: State, accounts: Members, caller: SignedIn<Text>, team: Str) -> Insider {
   claim if succeeds {
     state.seats.row((result.reader.owner, caller.id)) is not none
       or api_keys.team_of(accounts, caller) == result.reader.owner
   }
 
   if api_keys.team_of(accounts, caller) == team {
-    return Viewer { reader: private_rows.read_as(team) }
+    return Insider { reader: private_rows.read_as(team) }
   }
 
   viewer_for(state, caller, team, :plan)
-}
-
-// Like `viewer_for` inside a change, for whoever the change is made for.
-pub fn writer_for(state: State, tx: Tx, team: Str, action: Action) -> Viewer {
-  claim if succeeds {
-    state.seats.row((result.reader.owner, tx.user_id)) is not none
-  }
-
-  claim if succeeds { result.reader.owner == team }
-  claim if succeeds and action is :manage { state.seats.row((team, tx.user_id)) == :manager }
-
-  role = error.found(state.seats.get((team, tx.user_id)))
-  permit(role, action)
-  Viewer { reader: private_rows.read_as(team) }
-}
-
-// Anyone may leave a team, but it takes a manager to remove someone else.
-pub fn to_remove(tx: Tx, member_id: Str) -> Action {
-  if member_id == tx.user_id { :see_people } else { :manage }
 }
 
 // Someone who is changing the routes of a team that the admin has approved.
 pub check RouteEditor { pub readonly team: Text }
 
 pub fn track_owner_for(state: State, tx: Tx, team: Str) -> RouteEditor {
-  viewer = writer_for(state, tx, team, :record)
-  if not state.track_owners.has(viewer.team()) { fail error.forbidden(code: "not_a_track_owner") }
-  RouteEditor { team: viewer.team() }
+  writer = writer_for(state, tx, team, :record)
+  if not state.track_owners.has(writer.team()) { fail error.forbidden(code: "not_a_track_owner") }
+  RouteEditor { team: writer.team() }
 }
 
 // Fails with 404 unless the editor's team owns this route.

@@ -25,11 +25,14 @@ fn create(admin: Staff<Text>, request: Request) -> Response {
   })
 }
 
-// Returns the key of the code's invitation, or fails with 403 unless that can still be used.
+// Returns the hash under which the code's invitation is stored, or fails with 403 unless that can
+// still be used.
 pub fn find(state: State, code: Str?, now: Moment) -> [u8; 32] {
   if code is some(text) {
-    key = sha256(text)
-    if state.invitations.get(key) is some(invitation) and now < invitation.expires_at { return key }
+    hash = sha256(text)
+    if state.invitations.get(hash) is some(invitation) and now < invitation.expires_at {
+      return hash
+    }
   }
 
   fail error.forbidden(code: "not_invited")

@@ -43,12 +43,12 @@ pub fn Choice.look_up(
     succeeds
   }
 
-  viewer = access.planner_for(state, accounts, caller, team)
+  planner = access.planner_for(state, accounts, caller, team)
   Inputs {
     team,
     route_id: @route,
     route: access.published_route(state, @route),
-    wagon: viewer.wagon_type(state, @wagon_type).wagon,
+    wagon: planner.wagon_type(state, @wagon_type).wagon,
     speed_kmh: @speed_kmh,
   }
 }

@@ -66,8 +66,8 @@ fn revoke(caller: SignedIn<Text>, request: Request, team: Str, id: Str) -> Respo
       owner == :team(team) and (old state).seats.row((team, (old tx).user_id)) == :manager
     }
 
-    viewer = access.writer_for(state, tx, team, :manage)
-    api_keys.revoke(edit tx, :team(viewer.team()), id)
+    writer = access.writer_for(state, tx, team, :manage)
+    api_keys.revoke(edit tx, :team(writer.team()), id)
     http.empty(204)
   })
 }

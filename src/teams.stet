@@ -61,24 +61,24 @@ data NewMember is Json { name: Text, role: Role }
 fn set_member(caller: SignedIn<Text>, request: Request, team: Str, new: NewMember) -> Response {
   room_left = room.left()
   database.write(request, caller, (state, tx) => {
-    viewer = access.writer_for(state, tx, team, :manage)
+    writer = access.writer_for(state, tx, team, :manage)
     account = error.check_field("name", tx.members.any_by_name(new.name), "isn't an account's name")
-    room_left.check_seat(request, is_new: not state.seats.has(viewer.key(account.id)))
+    room_left.check_seat(request, is_new: not state.seats.has(writer.row_id(account.id)))
 
-    if state.seats.get(viewer.key(account.id)) == :manager and new.role != :manager {
+    if state.seats.get(writer.row_id(account.id)) == :manager and new.role != :manager {
       tx.withhold_stored_responses(account.id)
     }
 
-    state.seats.put(viewer.key(account.id), new.role)
+    state.seats.put(writer.row_id(account.id), new.role)
     http.json_of(200, MemberResponse { id: account.id, name: account.name, role: new.role })
   })
 }
 
 fn remove_member(caller: SignedIn<Text>, request: Request, team: Str, id: Str) -> Response {
   database.write(request, caller, (state, tx) => {
-    viewer = access.writer_for(state, tx, team, access.to_remove(tx, id))
-    _ = error.found(state.seats.get(viewer.key(id)))
-    state.seats.remove(viewer.key(id))
+    writer = access.writer_for(state, tx, team, access.leave_or_manage(tx, id))
+    _ = error.found(state.seats.get(writer.row_id(id)))
+    state.seats.remove(writer.row_id(id))
     tx.withhold_stored_responses(id)
     http.empty(204)
   })

@@ -76,10 +76,10 @@ pub fn page(
     }
   }
 
-  viewer = access.planner_for(state, accounts, caller, team)
-  rows = state.wagon_types.all().under(viewer.team())
+  planner = access.planner_for(state, accounts, caller, team)
+  rows = state.wagon_types.all().under(planner.team())
   paging.reply(rows.page(wanted.from, wanted.limit, ((_, id), stored) => {
-    response_for(id, try viewer.read_wagon_type(stored))
+    response_for(id, try planner.read_wagon_type(stored))
   }))
 }
 
@@ -94,8 +94,8 @@ pub fn find(
   team: Str,
   id: Str,
 ) -> WagonTypeResponse {
-  viewer = access.planner_for(state, accounts, caller, team)
-  response_for(id, viewer.wagon_type(state, id))
+  planner = access.planner_for(state, accounts, caller, team)
+  response_for(id, planner.wagon_type(state, id))
 }
 
 fn create(caller: SignedIn<Text>, request: Request, team: Str, body: WagonTypeBody) -> Response {
@@ -114,11 +114,11 @@ pub fn add(
   id: Str,
   body: WagonTypeBody,
 ) -> WagonTypeResponse {
-  viewer = access.writer_for(state, tx, team, :record)
+  writer = access.writer_for(state, tx, team, :record)
   room_left.check_addition()
 
   row = WagonType(body.name, body.wagon())
-  state.wagon_types.insert(viewer.key(id), Private(viewer.team(), row))
+  state.wagon_types.insert(writer.row_id(id), Private(writer.team(), row))
   response_for(id, row)
 }
 
@@ -144,14 +144,14 @@ pub fn overwrite(
   id: Str,
   new: Replacement,
 ) -> WagonTypeResponse {
-  viewer = access.writer_for(state, tx, team, :record)
-  current = viewer.wagon_type(state, id)
+  writer = access.writer_for(state, tx, team, :record)
+  current = writer.wagon_type(state, id)
   seen = error.check_field("revision", new.revision, "is needed")
   seen.check_is(current.revision)
 
   row = current.revised(seen, new.body.value.name, new.body.value.wagon())
   room_left.check_wagon_type(current, row)
-  state.wagon_types.put(viewer.key(id), Private(viewer.team(), row))
+  state.wagon_types.put(writer.row_id(id), Private(writer.team(), row))
   response_for(id, row)
 }
 
@@ -163,7 +163,7 @@ fn delete(caller: SignedIn<Text>, request: Request, team: Str, id: Str) -> Respo
 }
 
 pub fn remove(edit state: State, tx: Tx, team: Str, id: Str) {
-  viewer = access.writer_for(state, tx, team, :record)
-  _ = viewer.wagon_type(state, id)
-  state.wagon_types.remove(viewer.key(id))
+  writer = access.writer_for(state, tx, team, :record)
+  _ = writer.wagon_type(state, id)
+  state.wagon_types.remove(writer.row_id(id))
 }

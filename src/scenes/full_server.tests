@@ -30,7 +30,7 @@ data Attempt {
   is_full_at_repeat: Bool,
 }
 
-test "a correction is saved just once, with or without a key, and however full memory is" (
+test "a correction is saved just once, with or without an idempotency key, however full memory is" (
   attempts: [Attempt; 6],
 ) {
   set_time_limit(120s)
