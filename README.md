@@ -169,7 +169,7 @@ A section *allows* a load if the loaded wagon, with its weight spread evenly, is
 - Only a caller with the admin's role approves a track owner, or withdraws that. No account's role is ever changed to the admin's (src/main.stet).
 - Only a manager changes who is in a team, except that its founder takes the first seat and anyone may leave. A team is never removed.
 
-**Proved** of keys (src/main.stet, src/team_keys.stet): no route that lets a key in can write, and only a team's managers make, list or revoke its keys. Anyone else who asks for one is refused before the team's keys are counted.
+**Proved** of keys (src/main.stet, src/team_keys.stet): no endpoint that lets a key in can write, and only a team's managers make, list or revoke its keys. Anyone else who asks for one is refused before the team's keys are counted.
 
 **Checked at run time:** the ranges of the figures, that bands loosen, that section names differ, that new ones fit in a path, the quotas, and that a team keeps a manager.
 
@@ -183,4 +183,4 @@ A section *allows* a load if the loaded wagon, with its weight spread evenly, is
 
 Those proofs are of the functions that the handlers call, and trust the handlers to pass the real caller. They say nothing of timing, or of the room in memory and in the cache: all teams share that, so a 507 or a new `computed_at` can show that the server has been busy.
 
-**Only tested:** that the paging of a team's own list, its quota, a repeated write and the other routes give nothing away. That test compares what outsiders see with and without a change to a team's wagon types. It has no rail route in it, and doesn't reach the two requests that record or replace one.
+**Only tested:** that the paging of a team's own list, its quota, a repeated write and the other endpoints give nothing away. That test compares what outsiders see with and without a change to a team's wagon types. It has no route in it, and doesn't reach the two requests that record or replace one.

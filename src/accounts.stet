@@ -7,7 +7,7 @@ import server/verbs { Verbs }
 import ./invitations
 import ./state { database }
 
-pub fn add_routes(edit router: http.Router<Text>) {
+pub fn add_endpoints(edit router: http.Router<Text>) {
   router.write("POST /logout", log_out)
 
   // These hash a password, so they get a longer time limit.

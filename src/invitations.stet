@@ -8,7 +8,7 @@ import server/saved_state { Tx }
 import server/verbs { Verbs }
 import ./state { database, Invitation, State }
 
-pub fn add_routes(edit router: http.Router<Text>) { router.write("POST /invitations", create) }
+pub fn add_endpoints(edit router: http.Router<Text>) { router.write("POST /invitations", create) }
 
 const lifetime = 7 * 24h
 

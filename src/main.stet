@@ -61,36 +61,36 @@ claim before members.set_role(_, _, role, _, _) { role == 0 }
 claim never uses cached.any_answer except [reuse.answer_for, reuse.plan_for]
 
 // A key changes nothing. That takes this claim and the two in the functions that it lists.
-claim never uses http.Router.with except [add_routes_without_keys, add_key_routes]
+claim never uses http.Router.with except [add_endpoints_closed_to_keys, add_endpoints_open_to_keys]
 
-fn add_routes(edit router: http.Router<Text>) {
-  add_routes_without_keys(edit router)
-  add_key_routes(edit router)
+fn add_endpoints(edit router: http.Router<Text>) {
+  add_endpoints_closed_to_keys(edit router)
+  add_endpoints_open_to_keys(edit router)
 }
 
-fn add_routes_without_keys(edit router: http.Router<Text>) {
-  // A route only lets a key in if its options list that kind of caller.
+fn add_endpoints_closed_to_keys(edit router: http.Router<Text>) {
+  // An endpoint only lets a key in if its options list that kind of caller.
   claim before http.Router.with(_, options, _) { options.caller_kinds.is_empty() }
 
-  accounts.add_routes(edit router)
-  invitations.add_routes(edit router)
-  routes.add_routes(edit router)
-  team_keys.add_routes(edit router)
-  teams.add_routes(edit router)
-  track_owners.add_routes(edit router)
-  wagon_types.add_routes(edit router)
+  accounts.add_endpoints(edit router)
+  invitations.add_endpoints(edit router)
+  routes.add_endpoints(edit router)
+  team_keys.add_endpoints(edit router)
+  teams.add_endpoints(edit router)
+  track_owners.add_endpoints(edit router)
+  wagon_types.add_endpoints(edit router)
   router.health("/healthz", () => true)
 }
 
 // Both people and keys may call these.
-fn add_key_routes(edit router: http.Router<Text>) {
+fn add_endpoints_open_to_keys(edit router: http.Router<Text>) {
   claim before http.Router.adds(_, route, _) { not route.writes }
 
   router.with(access.open_to_keys, group => {
-    payload_endpoints.add_key_routes(edit group)
-    plan_endpoints.add_key_routes(edit group)
-    routes.add_key_routes(edit group)
-    wagon_types.add_key_routes(edit group)
+    payload_endpoints.add_endpoints_open_to_keys(edit group)
+    plan_endpoints.add_endpoints_open_to_keys(edit group)
+    routes.add_endpoints_open_to_keys(edit group)
+    wagon_types.add_endpoints_open_to_keys(edit group)
   })
 }
 
@@ -119,7 +119,7 @@ fn main() {
         http_config,
         sign_in,
         http.coded_errors,
-        add_routes,
+        add_endpoints,
         store: database.upkeep(),
       )
     })

@@ -44,7 +44,7 @@ fn set_up_customer(name: Str) -> Customer {
   }
 }
 
-test "each route keeps customers apart" with scenarios {
+test "each endpoint keeps customers apart" with scenarios {
   set_time_limit(5m)
   access_test.run(with_server, set_up_customer, [
     :shared_input("POST /teams/:team/members", "name"),  // A manager may add any account.

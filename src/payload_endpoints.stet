@@ -10,7 +10,7 @@ import ./lookup { Choice, has_looked_up }
 import ./reuse { DatedAnswer }
 import ./state { database }
 
-pub fn add_key_routes(edit router: http.Router<Text>) {
+pub fn add_endpoints_open_to_keys(edit router: http.Router<Text>) {
   router.read("GET /teams/:team/payload", show_payload)
   router.read("GET /teams/:team/limits.csv", download_limits)
 }

@@ -60,8 +60,8 @@ pub fn over(sections: [Section], wagon: Wagon, speed: Int) -> PlainAnswer {
   }
 }
 
-// Loads one step after another, until the next would overload a section. That's the nearest
-// multiple of those that the route allows.
+// Loads one step after another, until the next would overload a section. That's the greatest
+// multiple of the step that the route allows.
 pub fn in_steps(sections: [Section], wagon: Wagon, speed: Int, step_kg: Int) -> Int? {
   if over(sections, wagon, speed).status != "usable" { return none }
 

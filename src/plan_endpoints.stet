@@ -9,7 +9,7 @@ import ./plan_sheet
 import ./reuse { DatedPlan }
 import ./state { database }
 
-pub fn add_key_routes(edit router: http.Router<Text>) {
+pub fn add_endpoints_open_to_keys(edit router: http.Router<Text>) {
   router.read("GET /teams/:team/run-plan", show_plan)
   router.read("GET /teams/:team/run-plan.csv", download_plan)
 }

@@ -1,5 +1,5 @@
 // Proves that neither a reply nor a refusal depends on a wagon type of a team that the caller is
-// outside. Nothing calls this code. Add a case here for each new route that uses wagon types.
+// outside. Nothing calls this code. Add a case here for each new endpoint that uses wagon types.
 import error
 import server/api_keys
 import server/http { SignedIn }

@@ -1,4 +1,4 @@
-// The handlers for rail routes, which track owners record and everyone reads.
+// The endpoints for routes, which track owners record and everyone reads.
 import error
 import format
 import json { Json }
@@ -11,12 +11,12 @@ import ./room
 import ./state { database, Route, SeenRevision, State }
 import ./track_owners { TrackOwner }
 
-pub fn add_key_routes(edit router: http.Router<Text>) {
+pub fn add_endpoints_open_to_keys(edit router: http.Router<Text>) {
   router.read("GET /routes", list)
   router.read("GET /routes/:id", show)
 }
 
-pub fn add_routes(edit router: http.Router<Text>) {
+pub fn add_endpoints(edit router: http.Router<Text>) {
   router.write("PUT /teams/:team/routes/:id/sections/:name*", set_limits)
   router.write("DELETE /teams/:team/routes/:id", delete)
 

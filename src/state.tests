@@ -1,4 +1,4 @@
-// These tests break each rule in `State.rules` on purpose, since the routes never do.
+// These tests break each rule in `State.rules` on purpose, since the handlers never do.
 import ./fixtures { hopper, one_band }
 
 // Returns whether the rules let `user_id` make this edit to `before`.

@@ -1,4 +1,4 @@
-// The routes by which a team's managers give keys to its planning tools.
+// The endpoints by which a team's managers give keys to its planning tools.
 import json { Json }
 import server/account
 import server/api_keys
@@ -9,7 +9,7 @@ import ./access
 import ./room
 import ./state { database }
 
-pub fn add_routes(edit router: http.Router<Text>) {
+pub fn add_endpoints(edit router: http.Router<Text>) {
   router.read("GET /teams/:team/keys", list)
   router.write("DELETE /teams/:team/keys/:id", revoke)
   router.with(members.slow, group => group.write("POST /teams/:team/keys", create))

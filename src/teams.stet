@@ -1,4 +1,4 @@
-// The routes for teams and the people in them.
+// The endpoints for teams and the people in them.
 import error
 import json { Json }
 import server/http { Created, Reply, Request, Response, SignedIn }
@@ -9,7 +9,7 @@ import ./paging { Page, Wanted }
 import ./room
 import ./state { database, Role, Team }
 
-pub fn add_routes(edit router: http.Router<Text>) {
+pub fn add_endpoints(edit router: http.Router<Text>) {
   router.write("POST /teams", create)
   router.read("GET /teams", list)
   router.read("GET /teams/:team/members", list_members)

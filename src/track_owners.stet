@@ -1,4 +1,4 @@
-// The routes by which the admin says which teams are track owners.
+// The endpoints by which the admin says which teams are track owners.
 import error
 import json { Json }
 import server/http { Request, Response, SignedIn, Staff }
@@ -6,7 +6,7 @@ import server/verbs { Verbs }
 import ./paging { Page, Wanted }
 import ./state { Approval, database, State }
 
-pub fn add_routes(edit router: http.Router<Text>) {
+pub fn add_endpoints(edit router: http.Router<Text>) {
   router.read("GET /track-owners", list)
   router.write("PUT /track-owners/:team", approve)
   router.write("DELETE /track-owners/:team", withdraw)

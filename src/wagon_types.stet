@@ -1,4 +1,4 @@
-// The routes for a team's wagon types.
+// The endpoints for a team's wagon types.
 import error
 import format
 import json { Json }
@@ -13,12 +13,12 @@ import ./paging { Page, Wanted }
 import ./room { Room }
 import ./state { database, SeenRevision, State, WagonType }
 
-pub fn add_key_routes(edit router: http.Router<Text>) {
+pub fn add_endpoints_open_to_keys(edit router: http.Router<Text>) {
   router.read("GET /teams/:team/wagon-types", list)
   router.read("GET /teams/:team/wagon-types/:id", show)
 }
 
-pub fn add_routes(edit router: http.Router<Text>) {
+pub fn add_endpoints(edit router: http.Router<Text>) {
   router.write("POST /teams/:team/wagon-types", create)
   router.write("PUT /teams/:team/wagon-types/:id", replace_one)
   router.write("DELETE /teams/:team/wagon-types/:id", delete)

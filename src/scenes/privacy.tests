@@ -14,7 +14,7 @@ fn invite_unlogged() -> Text {
   scenarios.send_unlogged(inviter.new_request("POST", "/invitations", "")).text_at("code")
 }
 
-// This calls every route with every id in its scene. With a rail route and a question in the scene
+// This calls every endpoint with every id in its scene. With a route and a question in the scene
 // too, that's more than `two_worlds` can hold, so questions are left to src/privacy.stet's proof.
 test "another team and its key can't tell that a wagon type was added or changed" {
   set_time_limit(5m)
