@@ -1,30 +1,56 @@
 # Route Payload Answers
 
-An HTTP service that tells rail freight planners the heaviest load a wagon type can carry over a route at a chosen speed, and which section sets that limit. For a given load, it plans how fast each section may be run. Weights are whole kilograms, lengths millimetres and speeds km/h. [NOTES.md](NOTES.md) has the rules.
+This HTTP service tells rail freight planners the heaviest load that a wagon type can carry over a route at a chosen speed, and which section sets that limit. For a given load, it also plans how fast each section may be run.
 
-## Run it
+People work in teams. A *track owner* is a team that the admin has approved, and it records routes, which everyone who signs in can read. A route is a list of sections. Each section has a limit on load per metre, and limits on axle load that loosen at lower speeds. Any team records its own wagon types, and only its people and the keys that it gives to its planning tools can see them.
+
+Weights are in whole kilograms, lengths in millimetres and speeds in km/h. [NOTES.md](NOTES.md) has the rules, and [How sure it is](#how-sure-it-is) says what is proved and what is only tested.
+
+## Get a first payload
+You need Stet, curl and Python 3. Build the server and start it. The two settings make the admin's account.
 ```sh
 stet build
 ADMIN_NAME=admin ADMIN_PASSWORD='admin password' tmp/main
 ```
-It listens on `HOST` and `PORT` (127.0.0.1:8080), and keeps its data in `DATA` (./data). Here one team is both track owner and planner:
+It listens on `HOST` and `PORT` (127.0.0.1:8080), and keeps its data in `DATA` (./data). Leave it running, and take the other steps in a second terminal.
+
+**1. Log in.** The helper `api` sends a request with your token, and `field` picks one field from the reply.
 ```sh
 api() { curl -s -H "authorization: Bearer $token" -H 'content-type: application/json' "localhost:8080$@"; }
 field() { python3 -c "import json, sys; print(json.load(sys.stdin)['$1'])"; }
 
 token=$(api /login -d '{"name":"admin","password":"admin password"}' | field token)
+```
+**2. Found a team, and approve it as a track owner,** so that it may record routes. Here the same team also does the planning.
+```sh
 team=$(api /teams -d '{"name":"Coast Rail"}' | field id)
 api /track-owners/$team -X PUT
+# {"id":"…","name":"Coast Rail"}
+```
+**3. Record a route.** This one has two sections. Bridge takes 20,000 kg an axle at up to 120 km/h, and 22,000 kg at up to 80.
+```sh
 route=$(api /teams/$team/routes -d '{"name":"Coast","sections":[
   {"name":"Plain","max_kg_per_metre":8000,"bands":[{"up_to_kmh":120,"max_axle_kg":22500}]},
   {"name":"Bridge","max_kg_per_metre":8000,"bands":[{"up_to_kmh":120,"max_axle_kg":20000},{"up_to_kmh":80,"max_axle_kg":22000}]}
 ]}' | field id)
+```
+**4. Record a wagon type,** with its tare (its empty weight), its axles and its length over the buffers.
+```sh
 wagon=$(api /teams/$team/wagon-types -d '{"name":"Hopper","tare_kg":22000,"axles":4,"length_mm":14040}' | field id)
-
+```
+**5. Ask for the payload** at 100 km/h.
+```sh
 api "/teams/$team/payload?route=$route&wagon_type=$wagon&speed_kmh=100"
 # {"status":"usable","payload_kg":58000,"limited_by":"axle_load","weakest_section":"Bridge","route_revision":1,"computed_at":"…"}
 ```
-`limited_by` is `axle_load`, `metre_load` or `speed`, and is `axle_load` if the two limits tie. An `unusable` answer has no `payload_kg`. If the tare is too heavy, it has `excess_kg` and names the section that's exceeded most, even if another has no band for the speed. A reused answer keeps its `computed_at`. Payloads are rounded down, and of equally weak sections the first is named.
+At that speed Bridge allows 80,000 kg on four axles. The wagon weighs 22,000 kg, which leaves 58,000 kg for the load. **That's what the track allows, and can be more than the wagon is built for.**
+
+## Read an answer
+A payload is rounded down, and of equally weak sections the first is named. `limited_by` is `axle_load`, `metre_load` or `speed`, and is `axle_load` if the two limits tie.
+
+An `unusable` answer has no `payload_kg`. If the tare is too heavy, it has `excess_kg` and names the section that's exceeded most, even if another has no band for the speed.
+
+An answer is reused until the route or the wagon's figures change, and a reused one keeps its `computed_at`.
 
 ## Load in steps
 If a loader weighs out a fixed amount at a time, add `step_kg`. A usable answer then also has `stepped_payload_kg`, for the loading order.
@@ -81,12 +107,12 @@ ADMIN_NAME=keeper ADMIN_PASSWORD='keeper password' tmp/main
 ```
 Every earlier admin then becomes an ordinary account, even in sessions that are open, and all unused invitations stop working. Teams, their people and approvals stay, so check what the old admin did. Its password still logs in, and it keeps its place in any team.
 
-A start changes none of this if `ADMIN_NAME` is unset or is any account's name, including an earlier admin's. Nor does it if the new name or password isn't valid: the server logs a warning and runs on. So log in as the new admin to be sure. Earlier releases kept the old admin beside a new one, and it takes one more new name to end that.
+A start changes none of this if `ADMIN_NAME` is unset or is any account's name, including an earlier admin's. Nor does it if the new name or password isn't valid: the server logs a warning and runs on. So log in as the new admin to be sure.
 
 ## When memory is full
 The data is kept in memory. `STET_MEMORY` sets the limit, as in `STET_MEMORY=1G`, and otherwise it's the container's or the machine's. **The server is full at 58% of that,** and new data then gets a 507. The rest is kept free, so that a track owner can still lower a limit, and a team can still correct a wagon type, with or without an `Idempotency-Key`. For the largest route, that takes a limit of **256 MB** or more.
 
-Earlier releases stored data up to 75%. If the data already takes more than 58%, raise the limit, or an edit of a large route may still be refused. Bands that are added to existing sections come out of the free memory too, though it takes tens of thousands of such edits to matter.
+Bands that are added to existing sections come out of that free memory, though it takes tens of thousands of such edits to matter.
 
 ## The API
 Send a session's token or a team's key as a bearer token. A key works only where it's listed.
@@ -113,10 +139,24 @@ Send a session's token or a team's key as a bearer token. A key works only where
 | `GET /teams/:team/run-plan.csv` | the team, or its key | The same. It has a row for each section |
 | `GET /healthz` | anyone | |
 
-A list, except of keys, takes `limit`, and `from`, which is the last page's `next`. A route has up to 1,000 sections with different names, and a section up to 20 bands. A section's name has to fit in a path, so it can't have an ASCII control character such as a tab, or a part that's only `.` or `..` when it's split at `/`, `\` and `;`. Nor can it be just U+FFFD. A band includes its top speed, and can't be stricter than a faster one. A team has up to 1,000 people, routes and wagon types, and 100 keys. An account founds up to 20 teams.
+Every list but that of keys comes in pages. It takes a `limit` from 1 to 200, and `from`, which is the last page's `next`.
+
+A route has up to 1,000 sections with different names, and a section up to 20 bands. A section's name has to fit in a path, so it can't have an ASCII control character such as a tab, or a part that's only `.` or `..` when it's split at `/`, `\` and `;`. Nor can it be just U+FFFD. A band includes its top speed, and can't be stricter than a faster one.
+
+A team has up to 1,000 people, routes and wagon types, and 100 keys. An account founds up to 20 teams.
+
+## If you ran an earlier release
+- Earlier releases kept the old admin beside a new one. If you have two, it takes one more new `ADMIN_NAME` to end that.
+- They also stored data up to 75% of the memory limit. If yours already takes more than 58%, raise the limit, or an edit of a large route may still be refused.
 
 ## How sure it is
-The proofs trust Stet's libraries, including the store, the cache, the router and the sign-in that says who is calling.
+A proof covers every input, and a test covers only those that it tries. `stet prove` checks the proofs, and `stet test --scripts` runs the tests.
+
+**These are proved.** The payload that's worked out from the stored figures never overloads any section, and one kilogram more would overload the section that's named. Lowering the speed never lowers it. A plan gives each section the highest speed, up to the train's own, at which it allows the load. Only a track owner's people change its routes, only a team's people and keys read its wagon types, and nobody joins without the admin's invitation.
+
+**These are only tested.** An edit saves the figures that were sent, and the cache gives back what was put in it. Replies and sheets are written out correctly. An invitation works just once, a revoked key stops working, and a new admin ends the old one's rights. A full server still takes a correction.
+
+The rest of this section says exactly where each proof stops. All of them trust Stet's libraries, including the store, the cache, the router and the sign-in that says who is calling.
 
 A section *allows* a load if the loaded wagon, with its weight spread evenly, is within the section's limit per metre and its axle limit at that speed. Nothing checks what the wagon itself is built to carry.
 
