@@ -20,8 +20,8 @@ pub type Role = manager | member
 pub data SeatIndexes { member: store.Index<Text>, managed_team: store.Index<Text> }
 
 SeatIndexes is store.Indexes<(Text, Text), Role> {
-  fn add_keys(edit self, seat: (Text, Text), role: Role) {
-    (team, member) = seat
+  fn add_keys(edit self, key: (Text, Text), role: Role) {
+    (team, member) = key
     @member.add(member)
     if role is :manager { @managed_team.add(team) }
   }
